@@ -42,3 +42,49 @@ test "a mistake in a table is reported with its line" {
   expect error_in(`table t { a } }`) == "in:1: this '}' closes nothing"
   expect error_in(`table t { a synced }`) == "in:1: only a copy can be synced"
 }
+
+fn query_of(text: Str) -> Query {
+  [:version(version)] = parse("in", "version v \{ q: {text} }") else panic("expected one version")
+  [:query(query)] = version.entries else panic("expected one query")
+  query
+}
+
+fn read_of(table_name: Str, column: Str, accepts_null: Bool = false) -> Read {
+  Read { name: ColumnName { table_name, column }, accepts_null }
+}
+
+test "a select reads what it selects and what it filters by, in any table" {
+  query = query_of("select total,\n users.email? from orders where user_id")
+  expect query.verb == :select and query.table_name == "orders" and query.writes.is_empty()
+  expect query.reads
+    == [read_of("orders", "total"), read_of("users", "email", true), read_of("orders", "user_id")]
+  expect query_of("select from orders").reads.is_empty()
+}
+
+test "inserts, updates and deletes" {
+  writes = [Write { column: "a", may_be_null: false }, Write { column: "b", may_be_null: true }]
+  insert = query_of("insert into t (a, b?)")
+  expect insert.verb == :insert and insert.writes == writes
+  expect query_of("insert into t ()").writes.is_empty()
+
+  update = query_of("update t set a, b? where id")
+  expect update.verb == :update and update.writes == writes and update.reads == [read_of("t", "id")]
+
+  delete = query_of("delete from t where id")
+  expect delete.verb == :delete and delete.reads == [read_of("t", "id")]
+}
+
+test "a version can extend another, and remove its queries" {
+  [:version(version)] =
+    parse("in", `version 2.0-rc1 extends 1.9 { remove old }`) else panic("expected one version")
+  expect version.name == "2.0-rc1" and version.base == "1.9"
+  expect version.entries is [:remove("old", _)]
+}
+
+test "a mistake in a query is reported with its line" {
+  expect error_in(`version v { q: select * from t }`)
+    == "in:1: expected the name of a column, but found '*'"
+  expect error_in(`version v { select a from t }`)
+    == "in:1: expected ':' after the query's name, but found 'a'"
+  expect error_in(`version v { q: update t set a, a? }`) == "in:1: a is written twice"
+}

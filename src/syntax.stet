@@ -26,3 +26,29 @@ pub data ColumnDeclaration {
 }
 
 pub data TableDeclaration { name: Text, columns: List<ColumnDeclaration>, at: Location }
+
+pub data ColumnName { table_name: Text, column: Text }
+
+pub ColumnName is Shown {
+  fn text(self) -> Text { "{@table_name}.{@column}" }
+}
+
+pub type Verb = select | insert | update | delete
+
+// Unless a read accepts null, the code behind it counts on a value in every row.
+pub data Read { name: ColumnName, accepts_null: Bool }
+pub data Write { column: Text, may_be_null: Bool }
+
+// A query may read any table, and writes only the one that it names.
+pub data Query {
+  name: Text,
+  verb: Verb,
+  table_name: Text,
+  reads: List<Read> = [],
+  writes: List<Write> = [],
+  at: Location,
+}
+
+// A version has its base's queries, except those that it removes or declares again.
+pub data VersionDeclaration { name: Text, base: Text?, entries: List<VersionEntry>, at: Location }
+pub type VersionEntry = query(Query) | remove(name: Text, at: Location)
