@@ -1,11 +1,11 @@
 // The grammar of the plan language, which README.md describes.
 import ./reader { Reader }
 import ./syntax {
-  ColumnDeclaration, ColumnName, Location, Query, Read, TableDeclaration, VersionDeclaration,
-  VersionEntry, Write,
+  Action, Alteration, ColumnDeclaration, ColumnName, Location, Plan, Query, Read, Step,
+  TableDeclaration, VersionDeclaration, VersionEntry, Write,
 }
 
-pub type Declaration = starting_table(TableDeclaration) | version(VersionDeclaration)
+pub type Declaration = starting_table(TableDeclaration) | version(VersionDeclaration) | plan(Plan)
 
 pub fn parse(file: Str, text: Str) -> List<Declaration> {
   var reader = Reader.new(file, text)
@@ -15,7 +15,8 @@ pub fn parse(file: Str, text: Str) -> List<Declaration> {
 fn parse_declaration(edit reader: Reader) -> Declaration {
   if reader.eat("table") { return :starting_table(parse_table(edit reader)) }
   if reader.eat("version") { return :version(parse_version(edit reader)) }
-  fail reader.unexpected("'table' or 'version'")
+  if reader.eat("plan") { return :plan(parse_plan(edit reader)) }
+  fail reader.unexpected("'table', 'version' or 'plan'")
 }
 
 fn parse_table(edit reader: Reader) -> TableDeclaration {
@@ -137,4 +138,107 @@ fn parse_writes(edit reader: Reader) -> List<Write> {
 fn parse_write(edit reader: Reader) -> Write {
   column = reader.name("column")
   Write { column, may_be_null: reader.eat("?") }
+}
+
+fn parse_plan(edit reader: Reader) -> Plan {
+  at = reader.location()
+  reader.demand("from")
+  starting_versions = reader.list(Reader.version_name)
+  Plan { starting_versions, steps: reader.block(parse_step), at }
+}
+
+fn parse_step(edit reader: Reader) -> Step {
+  at = reader.location()
+  action = parse_action(edit reader)
+  Step { action, undo: if reader.eat("undo") { reader.block(parse_action) } else { none }, at }
+}
+
+fn parse_action(edit reader: Reader) -> Action {
+  if reader.eat("deploy") { return :deploy(reader.version_name()) }
+  if reader.eat("retire") { return :retire(reader.version_name()) }
+  if reader.eat("create") { return parse_create(edit reader) }
+  if reader.eat("add") { return parse_add(edit reader) }
+  if reader.eat("drop") { return parse_drop(edit reader) }
+  if reader.eat("rename") { return parse_rename(edit reader) }
+  if reader.eat("backfill") { return parse_backfill(edit reader) }
+  if reader.eat("require") {
+    return parse_alter(edit reader, column => :make_required(column))
+  }
+
+  if reader.eat("relax") { return parse_alter(edit reader, column => :relax(column)) }
+  if reader.eat("set") {
+    reader.demand("default")
+    return parse_alter(edit reader, column => :set_default(column))
+  }
+
+  fail reader.unexpected(
+    "a step (deploy, retire, create, add, drop, rename, backfill, require, relax or set)"
+  )
+}
+
+fn parse_create(edit reader: Reader) -> Action {
+  reader.demand("table")
+  declared = parse_table(edit reader)
+  for column in declared.columns { check_new_column(column, declared.at) }
+  :create_table(declared)
+}
+
+fn parse_add(edit reader: Reader) -> Action {
+  reader.demand("column")
+  table_name = parse_table_prefix(edit reader)
+  column = parse_column(edit reader)
+  check_new_column(column, reader.location())
+  :alter(table_name, :add(column))
+}
+
+fn check_new_column(column: ColumnDeclaration, at: Location) {
+  if column.is_filled or column.is_synced {
+    fail syntax.InputError { at, message: "{column.name} is new, so it can't be filled or synced" }
+  }
+}
+
+fn parse_drop(edit reader: Reader) -> Action {
+  if reader.eat("table") { return :drop_table(reader.name("table")) }
+  if reader.eat("column") { return parse_alter(edit reader, column => :drop(column)) }
+  if reader.eat("default") {
+    return parse_alter(edit reader, column => :drop_default(column))
+  }
+
+  fail reader.unexpected("'table', 'column' or 'default'")
+}
+
+fn parse_rename(edit reader: Reader) -> Action {
+  if reader.eat("table") {
+    name = reader.name("table")
+    reader.demand("to")
+    return :rename_table(name, reader.name("table"))
+  }
+
+  if not reader.eat("column") { fail reader.unexpected("'table' or 'column'") }
+  table_name = parse_table_prefix(edit reader)
+  column = reader.name("column")
+  reader.demand("to")
+  :alter(table_name, :rename(column, reader.name("column")))
+}
+
+fn parse_backfill(edit reader: Reader) -> Action {
+  table_name = parse_table_prefix(edit reader)
+  column = reader.name("column")
+  if not reader.eat("from") { return :alter(table_name, :backfill(column)) }
+  :alter(table_name, :backfill_from(column, reader.name("column")))
+}
+
+// Reads the rest of a step that has nothing left but `table.column`.
+fn parse_alter(edit reader: Reader, alteration: fn(Text) -> Alteration) -> Action {
+  table_name = parse_table_prefix(edit reader)
+  :alter(table_name, alteration(reader.name("column")))
+}
+
+fn parse_table_prefix(edit reader: Reader) -> Text {
+  table_name = reader.name("table")
+  if not reader.eat(".") {
+    fail reader.unexpected("'.' and a column of the table {table_name}")
+  }
+
+  table_name
 }

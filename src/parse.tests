@@ -88,3 +88,50 @@ test "a mistake in a query is reported with its line" {
     == "in:1: expected ':' after the query's name, but found 'a'"
   expect error_in(`version v { q: update t set a, a? }`) == "in:1: a is written twice"
 }
+
+fn step_of(text: Str) -> Step {
+  [:plan(plan)] = parse("in", "plan from v1 \{ {text} }") else panic("expected one plan")
+  [step] = plan.steps else panic("expected one step")
+  step
+}
+
+test "a step is printed as it was written" {
+  text = each(
+    "deploy v2",
+    "retire v1",
+    "drop table t",
+    "rename table t to u",
+    "add column t.a",
+    "drop column t.a",
+    "rename column t.a to b",
+    "require t.a",
+    "relax t.a",
+    "set default t.a",
+    "drop default t.a",
+    "backfill t.a",
+    "backfill t.a from b",
+  )
+  expect "{step_of(text).action}" == text
+}
+
+test "new tables and columns keep their attributes" {
+  column = ColumnDeclaration { name: "b", has_default: true, copy_of: "a" }
+  expect step_of("add column t.b copy of a default").action == :alter("t", :add(column))
+  expect step_of(`create table t { a; b default copy of a }`).action is :create_table(declared)
+    and declared.columns[1] == column
+}
+
+test "a step may say how it's undone" {
+  expect step_of("deploy v2").undo is none
+  expect step_of(`add column t.a undo {}`).undo is some([])
+  expect step_of(`deploy v2 undo { retire v2; backfill t.a }`).undo
+    is some([:retire("v2"), :alter("t", :backfill("a"))])
+}
+
+test "a mistake in a plan is reported with its line" {
+  expect error_in(`plan { }`) == `in:1: expected 'from', but found '{'`
+  expect error_in(`plan from v1, v2 { require a }`)
+    == "in:1: expected '.' and a column of the table a, but found '}'"
+  expect error_in(`plan from v1 { add column t.a filled }`)
+    == "in:1: a is new, so it can't be filled or synced"
+}

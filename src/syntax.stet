@@ -52,3 +52,48 @@ pub data Query {
 // A version has its base's queries, except those that it removes or declares again.
 pub data VersionDeclaration { name: Text, base: Text?, entries: List<VersionEntry>, at: Location }
 pub type VersionEntry = query(Query) | remove(name: Text, at: Location)
+
+pub data Plan { starting_versions: List<Text>, steps: List<Step>, at: Location }
+
+// `undo` is none where the plan leaves it to the checker to reverse the step.
+pub data Step { action: Action, undo: List<Action>?, at: Location }
+
+pub type Action =
+  | deploy(version: Text)
+  | retire(version: Text)
+  | create_table(TableDeclaration)
+  | drop_table(table_name: Text)
+  | rename_table(table_name: Text, new_name: Text)
+  | alter(table_name: Text, Alteration)
+
+pub type Alteration =
+  | add(ColumnDeclaration)
+  | drop(column: Text)
+  | rename(column: Text, new_name: Text)
+  | make_required(column: Text)
+  | relax(column: Text)
+  | set_default(column: Text)
+  | drop_default(column: Text)
+  | backfill(column: Text)
+  | backfill_from(column: Text, source: Text)
+
+pub Action is Shown {
+  fn text(self) -> Text {
+    match self {
+      :deploy(version) => "deploy {version}"
+      :retire(version) => "retire {version}"
+      :create_table(declared) => "create table {declared.name}"
+      :drop_table(name) => "drop table {name}"
+      :rename_table(name, new_name) => "rename table {name} to {new_name}"
+      :alter(name, :add(declared)) => "add column {name}.{declared.name}"
+      :alter(name, :drop(column)) => "drop column {name}.{column}"
+      :alter(name, :rename(column, new_name)) => "rename column {name}.{column} to {new_name}"
+      :alter(name, :make_required(column)) => "require {name}.{column}"
+      :alter(name, :relax(column)) => "relax {name}.{column}"
+      :alter(name, :set_default(column)) => "set default {name}.{column}"
+      :alter(name, :drop_default(column)) => "drop default {name}.{column}"
+      :alter(name, :backfill(column)) => "backfill {name}.{column}"
+      :alter(name, :backfill_from(column, source)) => "backfill {name}.{column} from {source}"
+    }
+  }
+}
