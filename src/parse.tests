@@ -1,3 +1,5 @@
+import ./helpers { query_of, step_of }
+
 fn error_in(text: Str) -> Text {
   _ = parse("in", text) catch e { return "{e}" }
   "no error"
@@ -43,12 +45,6 @@ test "a mistake in a table is reported with its line" {
   expect error_in(`table t { a synced }`) == "in:1: only a copy can be synced"
 }
 
-fn query_of(text: Str) -> Query {
-  [:version(version)] = parse("in", "version v \{ q: {text} }") else panic("expected one version")
-  [:query(query)] = version.entries else panic("expected one query")
-  query
-}
-
 fn read_of(table_name: Str, column: Str, accepts_null: Bool = false) -> Read {
   Read { name: ColumnName { table_name, column }, accepts_null }
 }
@@ -87,12 +83,6 @@ test "a mistake in a query is reported with its line" {
   expect error_in(`version v { select a from t }`)
     == "in:1: expected ':' after the query's name, but found 'a'"
   expect error_in(`version v { q: update t set a, a? }`) == "in:1: a is written twice"
-}
-
-fn step_of(text: Str) -> Step {
-  [:plan(plan)] = parse("in", "plan from v1 \{ {text} }") else panic("expected one plan")
-  [step] = plan.steps else panic("expected one step")
-  step
 }
 
 test "a step is printed as it was written" {

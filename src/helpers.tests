@@ -1,0 +1,15 @@
+// Lets tests write their inputs in the plan language.
+import ./parse { parse }
+import ./syntax { Query, Step }
+
+pub fn query_of(text: Str) -> Query {
+  [:version(version)] = parse("in", "version v \{ q: {text} }") else panic("expected one version")
+  [:query(query)] = version.entries else panic("expected one query")
+  query
+}
+
+pub fn step_of(text: Str) -> Step {
+  [:plan(plan)] = parse("in", "plan from v1 \{ {text} }") else panic("expected one plan")
+  [step] = plan.steps else panic("expected one step")
+  step
+}

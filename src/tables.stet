@@ -1,0 +1,213 @@
+// What's known about one table: which columns exist, which may have nulls, and which may be stale.
+import ./syntax { Alteration, ColumnDeclaration }
+
+// Ids count up as columns are added, and survive a rename. `origin` is the id of the column that
+// first held this data, so columns that share one are copies of each other.
+pub data Column { id: Int, origin: Int, is_required: Bool, has_default: Bool }
+
+// Why a column may have nulls, or may be stale.
+pub type Cause =
+  | from_the_start
+  | never_backfilled
+  | writer(query: Text)
+  | nulls_in_source(source: Text)
+  | filled_alone(other_copy: Text)
+
+pub type Refusal =
+  | no_column(column: Text)
+  | name_taken(column: Text)
+  | already_so
+  | required_too_soon(column: Text)
+  | has_nulls(column: Text, Cause)
+  | is_stale(column: Text, Cause)
+  | not_a_copy(column: Text, source: Text)
+  | needs_source(column: Text)
+  | last_current_copy(column: Text)
+
+pub type Table {
+  pub readonly id: Int,  // It tells a table from a later one that has the same name.
+  pub readonly columns: Map<Text, Column> = Map(),
+  pub readonly nulls: Map<Text, Cause> = Map(),
+  pub readonly stale: Map<Text, Cause> = Map(),
+  next_column_id: Int = 0,
+}
+  claim every name, column in @columns {
+    if column.is_required { not @nulls.has(name) }
+  }
+
+// A table that has rows already, which are only as good as its declaration says.
+pub fn Table.existing(id: Int, columns: [ColumnDeclaration]) -> Table {
+  var made = Table { id }
+  for column in columns {
+    made.declare(
+      column,
+      nulls: if column.is_required or column.is_filled { none } else { :from_the_start },
+      stale: if column.copy_of is none or column.is_synced { none } else { :from_the_start },
+    )
+  }
+
+  made
+}
+
+// A table without rows, so every column starts complete.
+pub fn Table.empty(id: Int, columns: [ColumnDeclaration]) -> Table {
+  var made = Table { id }
+  for column in columns { made.declare(column, nulls: none, stale: none) }
+  made
+}
+
+// Every row has a value in the column, and it's the latest one.
+pub spec fn Table.is_complete(self, name: Text) -> Bool {
+  @columns.has(name) and not @nulls.has(name) and not @stale.has(name)
+}
+
+pub spec fn Table.requires(self, name: Text) -> Bool {
+  @columns.get(name) is some(column) and column.is_required
+}
+
+pub fn Table.alter(edit self, alteration: Alteration) {
+  claim if fails { identical(self, old self) }
+
+  // An optional column can be made required exactly when it's complete.
+  claim if alteration is :make_required(name) {
+    succeeds == ((old self).is_complete(name) and not (old self).requires(name))
+  }
+
+  // Nor is there another way to get an incomplete required column.
+  claim every name: Text {
+    if @requires(name) and not (old self).requires(name) {
+      if alteration is :rename(was, _) { (old self).requires(was) } else { @is_complete(name) }
+    }
+  }
+
+  // An incomplete column stays so until it's backfilled, even under a new name.
+  claim every name: Text {
+    if @is_complete(name) and not (old self).is_complete(name) {
+      match alteration {
+        :backfill(column) => column == name and not (old @stale).has(name)
+        :backfill_from(column, source) => column == name and (old self).is_complete(source)
+        :rename(was, new_name) => new_name == name and (old self).is_complete(was)
+        :add(added) => added.name == name and added.has_default and added.copy_of is none
+        else => false
+      }
+    }
+  }
+
+  match alteration {
+    :add(column) => @add(column)
+    :drop(name) => @drop_column(name)
+    :rename(name, new_name) => @rename(name, new_name)
+    :make_required(name) => @set_required(name, true)
+    :relax(name) => @set_required(name, false)
+    :set_default(name) => @set_default(name, true)
+    :drop_default(name) => @set_default(name, false)
+    :backfill(name) => @fill_nulls(name)
+    :backfill_from(name, source) => @copy_from(name, source)
+  }
+}
+
+// Returns the other columns that hold the same data as this one.
+pub fn Table.copies_of(self, column: Column) -> List<Text> {
+  @columns.filter((_, other) => other.origin == column.origin and other.id != column.id).keys()
+}
+
+fn Table.column(self, name: Str) -> Column { @columns.get(name) else fail Refusal.no_column(name) }
+
+fn Table.declare(edit self, declared: ColumnDeclaration, nulls: Cause?, stale: Cause?) {
+  require nulls is none or not declared.is_required
+
+  if @columns.has(declared.name) { fail Refusal.name_taken(declared.name) }
+  id = @next_column_id
+  origin = if declared.copy_of is some(source) { @column(source).origin } else { id }
+  @next_column_id += 1
+  @columns[declared.name] = Column {
+    id,
+    origin,
+    is_required: declared.is_required,
+    has_default: declared.has_default,
+  }
+
+  set_cause(edit @nulls, declared.name, nulls)
+  set_cause(edit @stale, declared.name, stale)
+}
+
+// A default fills the old rows, but not with what a copy should hold.
+fn Table.add(edit self, declared: ColumnDeclaration) {
+  nulls: Cause? = if declared.has_default { none } else { :never_backfilled }
+  stale: Cause? = if declared.copy_of is none { none } else { :never_backfilled }
+  if declared.is_required and (nulls is not none or stale is not none) {
+    fail Refusal.required_too_soon(declared.name)
+  }
+
+  @declare(declared, nulls, stale)
+}
+
+fn Table.drop_column(edit self, name: Str) {
+  copies = @copies_of(@column(name))
+  if not @stale.has(name) and not copies.is_empty() and copies.all(other => @stale.has(other)) {
+    fail Refusal.last_current_copy(name)
+  }
+
+  @columns.swap_remove(name)
+  @nulls.swap_remove(name)
+  @stale.swap_remove(name)
+}
+
+fn Table.rename(edit self, name: Str, new_name: Str) {
+  column = @column(name)
+  if @columns.has(new_name) { fail Refusal.name_taken(new_name) }
+  @columns.swap_remove(name)
+  @columns[new_name] = column
+  move_cause(edit @nulls, name, new_name)
+  move_cause(edit @stale, name, new_name)
+}
+
+fn Table.set_required(edit self, name: Str, is_required: Bool) {
+  if @column(name).is_required == is_required { fail Refusal.already_so }
+  if is_required {
+    if @nulls.get(name) is some(cause) { fail Refusal.has_nulls(name, cause) }
+    if @stale.get(name) is some(cause) { fail Refusal.is_stale(name, cause) }
+  }
+
+  @columns[name].is_required = is_required
+}
+
+// This changes what later inserts get, and none of the rows that are there.
+fn Table.set_default(edit self, name: Str, has_default: Bool) {
+  if @column(name).has_default == has_default { fail Refusal.already_so }
+  @columns[name].has_default = has_default
+}
+
+// Gives a value to each row that has none. The column's copies don't get those values.
+fn Table.fill_nulls(edit self, name: Str) {
+  column = @column(name)
+  if @stale.has(name) { fail Refusal.needs_source(name) }
+  if @nulls.swap_remove(name) is none { return }
+  for other in @copies_of(column) { _ = @stale.get_or_insert(other, :filled_alone(name)) }
+}
+
+// Overwrites the column in every row, so it ends up exactly as good as its source.
+fn Table.copy_from(edit self, name: Str, source: Str) {
+  column = @column(name)
+  if @column(source).origin != column.origin or source == name {
+    fail Refusal.not_a_copy(name, source)
+  }
+
+  if @stale.get(source) is some(cause) { fail Refusal.is_stale(source, cause) }
+  if column.is_required and @nulls.get(source) is some(cause) {
+    fail Refusal.has_nulls(source, cause)
+  }
+
+  nulls: Cause? = if @nulls.has(source) { :nulls_in_source(source) } else { none }
+  set_cause(edit @nulls, name, nulls)
+  @stale.swap_remove(name)
+}
+
+fn set_cause(edit causes: Map<Text, Cause>, name: Str, cause: Cause?) {
+  if cause is some(known) { causes[name] = known } else { causes.swap_remove(name) }
+}
+
+fn move_cause(edit causes: Map<Text, Cause>, name: Str, new_name: Str) {
+  cause = causes.swap_remove(name)
+  set_cause(edit causes, new_name, cause)
+}

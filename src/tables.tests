@@ -1,0 +1,78 @@
+import ./helpers { step_of }
+import ./parse
+
+fn table_of(columns: Str) -> Table {
+  [:starting_table(declared)] = parse.parse("in", "table t \{ {columns} }") else {
+    panic("expected one table")
+  }
+
+  Table.existing(0, declared.columns)
+}
+
+fn Table.run(edit self, step: Str) {
+  :alter(_, alteration) = step_of(step).action else panic("expected a change to a column")
+  @alter(alteration)
+}
+
+test "a starting column is only as complete as it's declared" {
+  t = table_of("a required; b filled; c default; d copy of a filled; e copy of c synced")
+  expect t.nulls.keys() == ["c", "e"]
+  expect t.stale.keys() == ["d"]
+  expect table_of("a; a") fails Refusal.name_taken("a")
+  expect table_of("a copy of b; b") fails Refusal.no_column("b")
+}
+
+test "a new column can be required once it's backfilled" {
+  var t = table_of("")
+  expect t.run("add column t.a required") fails Refusal.required_too_soon("a")
+  t.run("add column t.a")
+  t.run("set default t.a")
+  expect t.run("require t.a") fails Refusal.has_nulls("a", :never_backfilled)
+  t.run("backfill t.a")
+  t.run("require t.a")
+  expect t.run("require t.a") fails Refusal.already_so
+  t.run("add column t.b required default")
+}
+
+test "a default doesn't make a copy complete" {
+  var t = table_of("a required")
+  expect t.run("add column t.b copy of a default required") fails Refusal.required_too_soon("b")
+  t.run("add column t.b copy of a default")
+  expect t.run("require t.b") fails Refusal.is_stale("b", :never_backfilled)
+  expect t.run("backfill t.b") fails Refusal.needs_source("b")
+  t.run("backfill t.b from a")
+  t.run("require t.b")
+}
+
+test "a backfill is only as good as its source" {
+  var t = table_of("a; b copy of a filled; c copy of a required; other required")
+  expect t.run("backfill t.a from b") fails Refusal.is_stale("b", :from_the_start)
+  expect t.run("backfill t.b from other") fails Refusal.not_a_copy("b", "other")
+  expect t.run("backfill t.a from a") fails Refusal.not_a_copy("a", "a")
+  expect t.run("backfill t.c from a") fails Refusal.has_nulls("a", :from_the_start)
+  t.run("backfill t.b from a")
+  expect t.nulls["b"] == :nulls_in_source("a") and not t.stale.has("b")
+}
+
+test "filling one copy's nulls leaves the other behind" {
+  var t = table_of("a; b copy of a synced; c filled; d copy of c synced filled")
+  t.run("backfill t.a")
+  t.run("backfill t.c")
+  expect t.stale.keys() == ["b"] and t.stale["b"] == :filled_alone("a")
+}
+
+test "the only current copy can't be dropped ahead of a stale one" {
+  var t = table_of("a; b copy of a")
+  expect t.run("drop column t.a") fails Refusal.last_current_copy("a")
+  t.run("drop column t.b")
+  t.run("drop column t.a")
+  expect t.columns.is_empty() and t.nulls.is_empty() and t.stale.is_empty()
+}
+
+test "a renamed column keeps its state and its copies" {
+  var t = table_of("a required; b copy of a")
+  expect t.run("rename column t.b to a") fails Refusal.name_taken("a")
+  t.run("rename column t.b to c")
+  expect t.nulls.keys() == ["c"] and t.stale.keys() == ["c"]
+  expect t.copies_of(t.columns["a"]) == ["c"]
+}
