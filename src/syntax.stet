@@ -49,6 +49,8 @@ pub data Query {
   at: Location,
 }
 
+pub fn Query.writes_to(self, column: Str) -> Bool { @writes.any(write => write.column == column) }
+
 // A version has its base's queries, except those that it removes or declares again.
 pub data VersionDeclaration { name: Text, base: Text?, entries: List<VersionEntry>, at: Location }
 pub type VersionEntry = query(Query) | remove(name: Text, at: Location)

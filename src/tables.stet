@@ -1,5 +1,6 @@
 // What's known about one table: which columns exist, which may have nulls, and which may be stale.
-import ./syntax { Alteration, ColumnDeclaration }
+import ./definitions { accounts_for, leaves_null, leaves_stale, meets_requirements }
+import ./syntax { Alteration, ColumnDeclaration, Query }
 
 // Ids count up as columns are added, and survive a rename. `origin` is the id of the column that
 // first held this data, so columns that share one are copies of each other.
@@ -104,6 +105,62 @@ pub fn Table.alter(edit self, alteration: Alteration) {
     :backfill(name) => @fill_nulls(name)
     :backfill_from(name, source) => @copy_from(name, source)
   }
+}
+
+// Records what a query of this table may do to its rows.
+pub fn Table.expose_to(edit self, query: Query) {
+  proved require meets_requirements(query, @columns)
+  claim identical(@columns, old @columns) and @id == old @id
+  claim accounts_for(self, query)
+
+  // Nothing is forgotten, and nothing is spoiled without a reason.
+  claim every name: Text {
+    @nulls.has(name)
+      == ((old @nulls).has(name)
+        or (@columns.get(name) is some(column) and leaves_null(query, name, column)))
+  }
+
+  claim every name: Text {
+    @stale.has(name)
+      == ((old @stale).has(name)
+        or (@columns.get(name) is some(column) and leaves_stale(query, name, column, @columns)))
+  }
+
+  for name, column in @columns {
+    if may_leave_null(query, name, column) and not @nulls.has(name) {
+      @nulls[name] = :writer(query.name)
+    }
+
+    if may_leave_stale(query, name, column, @columns) and not @stale.has(name) {
+      @stale[name] = :writer(query.name)
+    }
+  }
+}
+
+pub fn may_leave_null(query: Query, name: Text, column: Column) -> Bool {
+  claim result == leaves_null(query, name, column)
+
+  if query.writes.any(write => write.may_be_null and write.column == name) { return true }
+  query.verb == :insert and not column.has_default and not query.writes_to(name)
+}
+
+fn may_leave_stale(query: Query, name: Text, column: Column, columns: Map<Text, Column>) -> Bool {
+  claim result == leaves_stale(query, name, column, columns)
+
+  if query.writes_to(name) { return false }
+  for other_name, other in columns {
+    if other.origin != column.origin { continue }
+    if query.writes_to(other_name) { return true }
+
+    // Where an insert names no copy, the right value is what the oldest one gets.
+    if query.verb == :insert
+        and other.has_default != column.has_default
+        and columns.all((_, third) => third.origin != other.origin or third.id >= other.id) {
+      return true
+    }
+  }
+
+  false
 }
 
 // Returns the other columns that hold the same data as this one.

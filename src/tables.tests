@@ -1,4 +1,4 @@
-import ./helpers { step_of }
+import ./helpers { query_of, step_of }
 import ./parse
 
 fn table_of(columns: Str) -> Table {
@@ -75,4 +75,46 @@ test "a renamed column keeps its state and its copies" {
   t.run("rename column t.b to c")
   expect t.nulls.keys() == ["c"] and t.stale.keys() == ["c"]
   expect t.copies_of(t.columns["a"]) == ["c"]
+}
+
+// Returns the columns that the query may leave null, and those that it may leave stale.
+fn spoiled(columns: Str, query: Str) -> (Text, Text) {
+  var t = table_of(columns)
+  written = query_of(query)
+  if not t.columns.any(
+    (name, column) => column.is_required and may_leave_null(written, name, column)
+  ) {
+    t.expose_to(written)
+  }
+
+  (blamed_on_writer(t.nulls), blamed_on_writer(t.stale))
+}
+
+fn blamed_on_writer(causes: Map<Text, Cause>) -> Text {
+  causes.filter((_, cause) => cause == :writer("q")).keys().join(" ")
+}
+
+test "a writer leaves nulls by writing one, or by inserting a row without the column" {
+  columns = "a filled; b filled; c filled default"
+  expect spoiled(columns, "insert into t (a)") == ("b", "")
+  expect spoiled(columns, "insert into t (a, b, c?)") == ("c", "")
+  expect spoiled(columns, "update t set a") == ("", "")
+  expect spoiled(columns, "update t set a?") == ("a", "")
+  expect spoiled(columns, "delete from t where a?") == ("", "")
+}
+
+test "writing one copy leaves the others stale, in either direction" {
+  columns = "a filled; b copy of a filled synced; c copy of b filled synced; other"
+  expect spoiled(columns, "update t set a") == ("", "b c")
+  expect spoiled(columns, "update t set b, c") == ("", "a")
+  expect spoiled(columns, "insert into t (a, b)") == ("c", "c")
+  expect spoiled(columns, "update t set a, b, c") == ("", "")
+  expect spoiled(columns, "update t set other") == ("", "")
+}
+
+test "copies that an insert leaves out agree only if their defaults do" {
+  expect spoiled("a; b copy of a synced", "insert into t ()").1 == ""
+  expect spoiled("a default; b copy of a synced default", "insert into t ()").1 == ""
+  expect spoiled("a default; b copy of a synced", "insert into t ()").1 == "b"
+  expect spoiled("a; b copy of a synced default", "insert into t ()").1 == "b"
 }

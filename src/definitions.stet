@@ -1,0 +1,50 @@
+// The terms that the claims are written in. None of this runs, and none of it calls the code that
+// it judges.
+import ./syntax { Query }
+import ./tables { Column, Table }
+
+pub spec fn sets(query: Query, name: Text) -> Bool {
+  any write in query.writes { write.column == name }
+}
+
+// The query may set the column to null, or insert a row that has no value for it.
+pub spec fn leaves_null(query: Query, name: Text, column: Column) -> Bool {
+  (any write in query.writes { write.column == name and write.may_be_null })
+    or (query.verb == :insert and not column.has_default and not sets(query, name))
+}
+
+// The query writes another copy of the column's data, and not this one. Or it inserts a row without
+// this one, whose default then differs from that of the oldest copy.
+pub spec fn leaves_stale(
+  query: Query,
+  name: Text,
+  column: Column,
+  columns: Map<Text, Column>,
+) -> Bool {
+  not sets(query, name) and any other_name, other in columns {
+    other.origin == column.origin
+      and (sets(query, other_name)
+        or (query.verb == :insert
+          and other.has_default != column.has_default
+          and is_oldest(other, columns)))
+  }
+}
+
+pub spec fn is_oldest(column: Column, columns: Map<Text, Column>) -> Bool {
+  every _, other in columns { other.origin != column.origin or column.id <= other.id }
+}
+
+// The table counts no column as filled, or as current, that the query doesn't keep so.
+pub spec fn accounts_for(target: Table, query: Query) -> Bool {
+  every name, column in target.columns {
+    (target.nulls.has(name) or not leaves_null(query, name, column))
+      and (target.stale.has(name) or not leaves_stale(query, name, column, target.columns))
+  }
+}
+
+// The query gives a value to every required column that it has to.
+pub spec fn meets_requirements(query: Query, columns: Map<Text, Column>) -> Bool {
+  every name, column in columns {
+    not (column.is_required and leaves_null(query, name, column))
+  }
+}
