@@ -48,3 +48,27 @@ pub spec fn meets_requirements(query: Query, columns: Map<Text, Column>) -> Bool
     not (column.is_required and leaves_null(query, name, column))
   }
 }
+
+// The database accepts the query: all that it names exists, and it breaks no constraint.
+pub spec fn runs(query: Query, schema: Map<Text, Table>) -> Bool {
+  schema.get(query.table_name) is some(target)
+    and (every write in query.writes { target.columns.has(write.column) })
+    and meets_requirements(query, target.columns)
+    and every read in query.reads {
+      schema.get(read.name.table_name) is some(source) and source.columns.has(read.name.column)
+    }
+}
+
+// The query reads no stale copy, and no null that it doesn't expect.
+pub spec fn reads_good_data(query: Query, schema: Map<Text, Table>) -> Bool {
+  every read in query.reads {
+    if schema.get(read.name.table_name) is some(source) {
+      not source.stale.has(read.name.column)
+        and (read.accepts_null or not source.nulls.has(read.name.column))
+    }
+  }
+}
+
+pub spec fn is_valid(query: Query, schema: Map<Text, Table>) -> Bool {
+  runs(query, schema) and reads_good_data(query, schema)
+}

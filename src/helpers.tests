@@ -1,6 +1,7 @@
 // Lets tests write their inputs in the plan language.
 import ./parse { parse }
 import ./syntax { Query, Step }
+import ./tables { Table }
 
 pub fn query_of(text: Str) -> Query {
   [:version(version)] = parse("in", "version v \{ q: {text} }") else panic("expected one version")
@@ -12,4 +13,12 @@ pub fn step_of(text: Str) -> Step {
   [:plan(plan)] = parse("in", "plan from v1 \{ {text} }") else panic("expected one plan")
   [step] = plan.steps else panic("expected one step")
   step
+}
+
+pub fn table_of(columns: Str) -> Table {
+  [:starting_table(declared)] = parse("in", "table t \{ {columns} }") else {
+    panic("expected one table")
+  }
+
+  Table.existing(0, declared.columns)
 }

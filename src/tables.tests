@@ -1,13 +1,4 @@
-import ./helpers { query_of, step_of }
-import ./parse
-
-fn table_of(columns: Str) -> Table {
-  [:starting_table(declared)] = parse.parse("in", "table t \{ {columns} }") else {
-    panic("expected one table")
-  }
-
-  Table.existing(0, declared.columns)
-}
+import ./helpers { query_of, step_of, table_of }
 
 fn Table.run(edit self, step: Str) {
   :alter(_, alteration) = step_of(step).action else panic("expected a change to a column")
