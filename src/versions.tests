@@ -1,0 +1,33 @@
+import ./parse { parse }
+
+fn versions_of(text: Str) -> Versions {
+  resolve(parse("in", text)
+    .filter_map(item => if item is :version(declared) { declared } else { none }))
+}
+
+fn error_in(text: Str) -> Text {
+  _ = versions_of(text) catch e { return "{e}" }
+  "no error"
+}
+
+test "a version inherits what it doesn't replace or remove, in whatever order they're declared" {
+  found = versions_of(`
+    version v3 extends v2 { remove a }
+    version v1 { a: select from one; b: select from one }
+    version v2 extends v1 { b: select from two; c: select from two }
+    `)
+  listed = ["v1", "v2", "v3"].map(
+    name => found[name].queries.map(query => "{query.name}:{query.table_name}").sorted().join(" ")
+  )
+  expect listed == ["v1/a:one v1/b:one", "v2/a:one v2/b:two v2/c:two", "v3/b:two v3/c:two"]
+}
+
+test "versions that don't add up are refused" {
+  expect error_in(`version a {}; version a {}`) == "in:1: version a is declared twice"
+  expect error_in(`version a extends b {}`) == "in:1: there's no version b"
+  expect error_in(`version a extends b {}; version b extends a {}`)
+    == "in:1: version a extends itself"
+  expect error_in(`version a { remove q }`) == "in:1: version a inherits no query q"
+  expect error_in(`version a { q: select from t; q: delete from t }`)
+    == "in:1: version a names the query q twice"
+}
