@@ -2,6 +2,7 @@
 // it judges.
 import ./syntax { Query }
 import ./tables { Column, Table }
+import ./versions { Versions }
 
 pub spec fn sets(query: Query, name: Text) -> Bool {
   any write in query.writes { write.column == name }
@@ -71,4 +72,24 @@ pub spec fn reads_good_data(query: Query, schema: Map<Text, Table>) -> Bool {
 
 pub spec fn is_valid(query: Query, schema: Map<Text, Table>) -> Bool {
   runs(query, schema) and reads_good_data(query, schema)
+}
+
+pub spec fn accounts_for_writers(schema: Map<Text, Table>, live: Versions) -> Bool {
+  every _, version in live {
+    every query in version.queries {
+      if runs(query, schema) { accounts_for(schema[query.table_name], query) }
+    }
+  }
+}
+
+// The tables and their columns are the same, and no column has become more complete.
+pub spec fn only_spoils(before: Map<Text, Table>, after: Map<Text, Table>) -> Bool {
+  every table_name: Text {
+    before.has(table_name) == after.has(table_name)
+      and if before.get(table_name) is some(was) and after.get(table_name) is some(now) {
+        identical(was.columns, now.columns)
+          and (every name, _ in was.nulls { now.nulls.has(name) })
+          and every name, _ in was.stale { now.stale.has(name) }
+      }
+  }
 }

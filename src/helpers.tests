@@ -2,6 +2,7 @@
 import ./parse { parse }
 import ./syntax { Query, Step }
 import ./tables { Table }
+import ./versions { Versions, resolve }
 
 pub fn query_of(text: Str) -> Query {
   [:version(version)] = parse("in", "version v \{ q: {text} }") else panic("expected one version")
@@ -21,4 +22,9 @@ pub fn table_of(columns: Str) -> Table {
   }
 
   Table.existing(0, declared.columns)
+}
+
+pub fn versions_of(text: Str) -> Versions {
+  resolve(parse("in", text)
+    .filter_map(item => if item is :version(declared) { declared } else { none }))
 }

@@ -1,9 +1,4 @@
-import ./parse { parse }
-
-fn versions_of(text: Str) -> Versions {
-  resolve(parse("in", text)
-    .filter_map(item => if item is :version(declared) { declared } else { none }))
-}
+import ./helpers { versions_of }
 
 fn error_in(text: Str) -> Text {
   _ = versions_of(text) catch e { return "{e}" }

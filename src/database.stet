@@ -1,0 +1,150 @@
+// One stage of a release: the tables, and the versions that may be using them.
+import ./definitions { accounts_for, accounts_for_writers, is_valid, only_spoils, runs }
+import ./faults { Fault, faults_of, rejections }
+import ./syntax { Action, Location, Query, TableDeclaration }
+import ./tables { Table }
+import ./versions { Versions }
+
+// Why a step can't be taken.
+pub type Refusal =
+  | no_version(Text)
+  | already_live(Text)
+  | not_live(Text)
+  | no_table(Text)
+  | table_exists(Text)
+  | by_table(table_name: Text, tables.Refusal)
+
+pub data QueryFault { query: Text, at: Location, fault: Fault }
+
+pub type Database {
+  pub readonly schema: Map<Text, Table>,
+  pub readonly live: Versions,
+  next_table_id: Int,
+}
+  // A column counts as filled, or as current, only while every live writer keeps it so.
+  claim accounts_for_writers(@schema, @live)
+
+pub fn Database.new() -> Database { Database { schema: Map(), live: Map(), next_table_id: 0 } }
+
+// Adds a table that was there before the plan.
+pub fn Database.adopt(edit self, declared: TableDeclaration) {
+  if @schema.has(declared.name) { fail Refusal.table_exists(declared.name) }
+  @schema[declared.name] = Table.existing(@next_table_id, declared.columns) catch e {
+    fail Refusal.by_table(declared.name, e)
+  }
+
+  @next_table_id += 1
+  expose_to_writers(edit @schema, @live)
+}
+
+// Takes a step, and then lets the live versions run any of their queries, any number of times.
+pub fn Database.apply(edit self, action: Action, declared_versions: Versions) {
+  claim if fails { identical(self, old self) }
+
+  // A version may be live from the step that deploys it until the step that retires it.
+  claim if succeeds {
+    every name: Text {
+      identical(@live.get(name), match action {
+        :deploy(deployed) if deployed == name => declared_versions.get(name)
+        :retire(retired) if retired == name => none
+        else => (old @live).get(name)
+      })
+    }
+  }
+
+  // Nothing but its own backfill makes a column complete. Retiring the writer doesn't.
+  claim every table_name, before in old @schema {
+    every name, _ in before.columns {
+      if @schema.get(table_name) is some(after)
+          and after.is_complete(name)
+          and not before.is_complete(name) {
+        action is :alter(altered, :backfill(column) | :backfill_from(column, _))
+          and altered == table_name
+          and column == name
+      }
+    }
+  }
+
+  // A column is made required only when it's complete, so that breaks no writer that worked.
+  claim if succeeds and action is :alter(table_name, :make_required(column)) {
+    (old @schema).get(table_name) is some(before) and before.is_complete(column)
+  }
+
+  claim if action is :alter(_, :make_required(_)) {
+    every _, version in @live {
+      every query in version.queries {
+        if runs(query, old @schema) { runs(query, @schema) }
+      }
+    }
+  }
+
+  match action {
+    :deploy(name) => {
+      if @live.has(name) { fail Refusal.already_live(name) }
+      @live[name] = declared_versions.get(name) else fail Refusal.no_version(name)
+    }
+    :retire(name) => if @live.swap_remove(name) is none { fail Refusal.not_live(name) }
+    :create_table(declared) => {
+      if @schema.has(declared.name) { fail Refusal.table_exists(declared.name) }
+      @schema[declared.name] = Table.empty(@next_table_id, declared.columns) catch e {
+        fail Refusal.by_table(declared.name, e)
+      }
+
+      @next_table_id += 1
+    }
+    :drop_table(name) => if @schema.swap_remove(name) is none { fail Refusal.no_table(name) }
+    :rename_table(name, new_name) => {
+      if @schema.has(new_name) { fail Refusal.table_exists(new_name) }
+      renamed = @schema.swap_remove(name) else fail Refusal.no_table(name)
+      @schema[new_name] = renamed
+    }
+    :alter(name, alteration) => {
+      edit target = @schema.get(name) else fail Refusal.no_table(name)
+      target.alter(alteration) catch e { fail Refusal.by_table(name, e) }
+    }
+  }
+
+  expose_to_writers(edit @schema, @live)
+}
+
+// Every query of every version that may be live is valid.
+pub spec fn Database.is_healthy(self) -> Bool {
+  every _, version in @live {
+    every query in version.queries { is_valid(query, @schema) }
+  }
+}
+
+pub fn Database.faults(self) -> List<QueryFault> {
+  claim result.is_empty() == @is_healthy()
+
+  var found = List<QueryFault>()
+  for _, version in @live {
+    for query in version.queries {
+      found += faults_of(query, @schema)
+        .map(fault => QueryFault { query: query.name, at: query.at, fault })
+    }
+  }
+
+  found
+}
+
+// One pass is enough, since what a query spoils doesn't depend on what's spoiled already.
+fn expose_to_writers(edit schema: Map<Text, Table>, live: Versions) {
+  claim accounts_for_writers(schema, live)
+  claim only_spoils(old schema, schema)
+
+  for _, version in live {
+    for query in version.queries { expose_to(edit schema, query) }
+  }
+}
+
+// A query that the database rejects writes nothing.
+fn expose_to(edit schema: Map<Text, Table>, query: Query) {
+  claim only_spoils(old schema, schema)
+  claim if runs(query, old schema) { accounts_for(schema[query.table_name], query) }
+
+  is_writer = query.verb == :insert or not query.writes.is_empty()
+  if is_writer and rejections(query, schema).is_empty() {
+    schema[query.table_name].expose_to(query)
+  }
+}

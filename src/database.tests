@@ -1,0 +1,65 @@
+import ./helpers { step_of, versions_of }
+
+const declared = `
+  version old { add: insert into t (a); show: select a from t }
+  version both { add: insert into t (a, b); show: select a from t }
+  version new { add: insert into t (b); show: select b from t }
+  `
+
+fn Database.run(edit self, steps: [Str]) {
+  for step in steps { @apply(step_of(step).action, versions_of(declared)) }
+}
+
+fn with_new_copy() -> Database {
+  var database = Database()
+  database.run([`create table t { a required }`, "deploy old", "add column t.b copy of a"])
+  database
+}
+
+test "a backfill doesn't count while an old writer is live, or once it's retired" {
+  var database = with_new_copy()
+  database.run(["deploy both", "backfill t.b from a"])
+  expect database.run(["require t.b"]) fails Refusal.by_table(
+    "t",
+    :has_nulls("b", :writer("old/add")),
+  )
+  database.run(["retire old"])
+  expect database.run(["require t.b"]) fails Refusal.by_table(
+    "t",
+    :has_nulls("b", :writer("old/add")),
+  )
+  database.run(["backfill t.b from a", "require t.b"])
+  expect database.faults().is_empty()
+}
+
+test "bringing an old writer back undoes a backfill" {
+  var database = with_new_copy()
+  database.run(["deploy both", "retire old", "backfill t.b from a"])
+  expect database.schema["t"].stale.is_empty()
+  database.run(["deploy old", "retire old"])
+  expect database.schema["t"].stale["b"] == :writer("old/add")
+}
+
+test "the faults of every live version are found" {
+  var database = with_new_copy()
+  database.run(["relax t.a", "deploy new"])
+  expect database.faults().map(found => found.query) == ["old/show", "new/show"]
+}
+
+test "an insert that's rejected spoils nothing" {
+  var database = with_new_copy()
+  database.run(["deploy new"])
+  expect database.faults().map(found => found.query) == ["new/add", "new/show"]
+}
+
+test "steps that name the wrong thing are refused" {
+  var database = with_new_copy()
+  expect database.run(["deploy old"]) fails Refusal.already_live("old")
+  expect database.run(["deploy v9"]) fails Refusal.no_version("v9")
+  expect database.run(["retire new"]) fails Refusal.not_live("new")
+  expect database.run([`create table t {}`]) fails Refusal.table_exists("t")
+  database.run(["rename table t to u"])
+  expect database.run(["drop table t"]) fails Refusal.no_table("t")
+  database.run(["drop table u"])
+  expect database.schema.is_empty()
+}
