@@ -1,0 +1,30 @@
+fn error_in(text: Str) -> Text {
+  _ = assemble(parse.parse("in", text)) catch e { return "{e}" }
+  "no error"
+}
+
+test "declarations may come in any order, and the starting versions are at work already" {
+  assembled = assemble(
+    parse.parse(
+      "in",
+      `
+        plan from v1, v2 { retire v1 }
+        version v1 { add: insert into t () }
+        version v2 {}
+        table t { a filled }
+        `,
+    )
+  )
+  expect assembled.start.live.keys() == ["v1", "v2"] and assembled.steps.size == 1
+  expect assembled.start.schema["t"].nulls["a"] == :writer("v1/add")
+}
+
+test "there has to be one plan, and a start that makes sense" {
+  expect error_in("") == "there's no plan in the input"
+  expect error_in("plan from a \{}\nplan from a \{}") == "in:2: there's a plan already, at in:1"
+  expect error_in(`plan from a {}`) == "in:1: there's no version a"
+  expect error_in(`version a {}; plan from a, a {}`) == "in:1: a is live already"
+  expect error_in(`table t {}; table t {}`) == "in:1: the table t exists already"
+  expect error_in(`table t { a; a }`) == "in:1: t.a exists already"
+  expect error_in(`table t { a copy of b }`) == "in:1: there's no column t.b"
+}
