@@ -1,7 +1,8 @@
 // Puts the checker's findings into words.
 import ./database
 import ./faults { Fault }
-import ./tables { Cause }
+import ./syntax { Action }
+import ./tables { Cause, Table }
 
 pub fn query_fault(found: database.QueryFault) -> Text { "{found.query} {fault(found.fault)}" }
 
@@ -13,6 +14,10 @@ fn fault(found: Fault) -> Text {
     :reads_nulls(name, cause) => "needs a value in {name}, which {has_nulls(cause)}"
     :reads_stale(name, cause) => "reads {name}, which {is_stale(cause)}"
   }
+}
+
+pub fn refused(action: Action, reason: database.Refusal) -> Text {
+  "can't {action}: {refusal(reason)}"
 }
 
 pub fn refusal(reason: database.Refusal) -> Text {
@@ -40,9 +45,17 @@ fn table_refusal(name: Str, reason: tables.Refusal) -> Text {
   }
 }
 
-pub fn has_nulls(cause: Cause) -> Text { "may have nulls ({explanation(cause, "filled")})" }
+pub const complete = "is complete"
 
-pub fn is_stale(cause: Cause) -> Text { "may be stale ({explanation(cause, "synced")})" }
+// A stale column is no use to any reader, so its nulls aren't mentioned as well.
+pub fn completeness(owner: Table, column: Str) -> Text {
+  if owner.stale.get(column) is some(cause) { return is_stale(cause) }
+  if owner.nulls.get(column) is some(cause) { has_nulls(cause) } else { complete }
+}
+
+fn has_nulls(cause: Cause) -> Text { "may have nulls ({explanation(cause, "filled")})" }
+
+fn is_stale(cause: Cause) -> Text { "may be stale ({explanation(cause, "synced")})" }
 
 fn explanation(cause: Cause, attribute: Str) -> Text {
   match cause {

@@ -1,0 +1,13 @@
+plan from v1 {
+  add column users.full_name copy of name
+  deploy v2
+  retire v1
+  backfill users.full_name from name
+  require users.full_name
+  deploy v3
+  retire v2
+  relax users.name
+  deploy v4
+  retire v3
+  drop column users.name
+}

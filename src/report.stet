@@ -1,0 +1,119 @@
+// Lays out what the command prints.
+import ./database { Database }
+import ./release { Release }
+import ./review { Review }
+import ./syntax { Location }
+import ./wording
+
+pub fn overview(planned: Release, reviewed: Review) -> Text {
+  sections = [timeline(planned, reviewed), verdict(planned, reviewed)]
+  sections.map(lines => lines.join("\n") + "\n").join("\n")
+}
+
+// A row for each step, and below it the columns that it made complete or incomplete.
+fn timeline(planned: Release, reviewed: Review) -> List<Text> {
+  live = reviewed.stages.map(stage => live_versions(stage.state))
+  var width = "live".size
+  for names in live { width = max(width, names.size) }
+
+  var lines: List<Text> = [row("step", "live", width, "action"), row("0", live[0], width, "start")]
+  for index, step in planned.steps {
+    number = index + 1
+    stage = reviewed.stages[number]
+    mark = if stage.refusal is not none {
+      "  <- REFUSED"
+    } else if stage.is_safe() {
+      ""
+    } else {
+      "  <- UNSAFE"
+    }
+
+    lines.push(row("{number}", live[number], width, "{step.action}{mark}"))
+    for change in changes(reviewed.stages[index].state, stage.state) {
+      lines.push(row("", "", width, "  {change}"))
+    }
+  }
+
+  lines
+}
+
+fn row(number: Str, live: Str, live_width: Int, text: Str) -> Text {
+  "{number.pad_start(4)}  {live.pad_end(live_width)}  {text}"
+}
+
+fn live_versions(state: Database) -> Text {
+  if state.live.is_empty() { "none" } else { state.live.keys().sorted().join(" ") }
+}
+
+// Columns are matched by their ids, so a rename isn't a change. Nor is a new, complete column.
+fn changes(before: Database, after: Database) -> List<Text> {
+  var earlier = Map<(Int, Int), Text>()
+  for _, was in before.schema {
+    for name, column in was.columns {
+      earlier[(was.id, column.id)] = wording.completeness(was, name)
+    }
+  }
+
+  var lines = List<Text>()
+  for table_name, now in after.schema {
+    for name, column in now.columns {
+      status = wording.completeness(now, name)
+      if status != (earlier.get((now.id, column.id)) else wording.complete) {
+        lines.push("{table_name}.{name} {status}")
+      }
+    }
+  }
+
+  lines
+}
+
+fn verdict(planned: Release, reviewed: Review) -> List<Text> {
+  if reviewed.is_safe() {
+    return ["SAFE: every query of every live version is valid at every step."]
+  }
+
+  found = problems(planned, reviewed)
+  var lines =
+    found.map((problem, numbers) => "{problem.at}: {step_numbers(numbers)}: {problem.message}")
+  lines.push("UNSAFE: {found.size.with_noun("problem", "problems")}.")
+  lines
+}
+
+data Problem { at: Location, message: Text }
+
+// Returns each problem once, with the steps that it lasts for.
+fn problems(planned: Release, reviewed: Review) -> Map<Problem, List<Int>> {
+  var found = Map<Problem, List<Int>>()
+  for number, stage in reviewed.stages {
+    if stage.refusal is some(reason) {
+      step = planned.steps[number - 1]
+      found.get_or_insert(
+        Problem { at: step.at, message: wording.refused(step.action, reason) },
+        [],
+      ).push(number)
+    }
+
+    for fault in stage.faults {
+      edit numbers =
+        found.get_or_insert(Problem { at: fault.at, message: wording.query_fault(fault) }, [])
+      if numbers.last() != number { numbers.push(number) }
+    }
+  }
+
+  found
+}
+
+// Joins rising numbers into ranges.
+fn step_numbers(numbers: [Int]) -> Text {
+  var ranges = List<Text>(), first = 0
+  for at, number in numbers {
+    if numbers.get(at + 1) == number + 1 { continue }
+    ranges.push(if at == first { "{number}" } else { "{numbers[first]}-{number}" })
+    first = at + 1
+  }
+
+  "{if numbers.size == 1 { "step" } else { "steps" }} {ranges.join(", ")}"
+}
+
+expect step_numbers([3]) == "step 3"
+expect step_numbers([0, 1, 2, 4, 6, 7]) == "steps 0-2, 4, 6-7"
