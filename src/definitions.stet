@@ -93,3 +93,20 @@ pub spec fn only_spoils(before: Map<Text, Table>, after: Map<Text, Table>) -> Bo
       }
   }
 }
+
+// The column still holds its own data, and not just its name. It's current, if it was before.
+pub spec fn holds_data_of(now: Table, was: Table, name: Text) -> Bool {
+  now.id == was.id
+    and was.columns.get(name) is some(before)
+    and now.columns.get(name) is some(after)
+    and after.origin == before.origin
+    and if now.stale.has(name) { was.stale.has(name) }
+}
+
+pub spec fn restores(end: Map<Text, Table>, start: Map<Text, Table>) -> Bool {
+  every table_name, was in start {
+    every name, _ in was.columns {
+      end.get(table_name) is some(now) and holds_data_of(now, was, name)
+    }
+  }
+}

@@ -1,6 +1,7 @@
 // Puts the checker's findings into words.
 import ./database
 import ./faults { Fault }
+import ./rollback { Obstacle }
 import ./syntax { Action }
 import ./tables { Cause, Table }
 
@@ -13,6 +14,18 @@ fn fault(found: Fault) -> Text {
     :leaves_required_null(name) => "may leave {name} null, but it's required"
     :reads_nulls(name, cause) => "needs a value in {name}, which {has_nulls(cause)}"
     :reads_stale(name, cause) => "reads {name}, which {is_stale(cause)}"
+  }
+}
+
+pub fn obstacle(found: Obstacle) -> Text {
+  match found {
+    :irreversible(step) => "step {step} drops data, and has no undo block"
+    :refused(move, reason) => "undoing step {move.undoes}, {refused(move.action, reason)}"
+    :breaks(some(move), broken) =>
+      "undoing step {move.undoes} by '{move.action}', {query_fault(broken)}"
+    :breaks(none, broken) => "there's nothing to undo, and {query_fault(broken)}"
+    :other_versions => "it doesn't end with just the starting versions live"
+    :data_lost(name) => "it doesn't bring back the data of {name}"
   }
 }
 

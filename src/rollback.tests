@@ -1,0 +1,83 @@
+import ./parse { parse }
+import ./wording
+
+const app = `
+  table t { a required; spare }
+  version old { add: insert into t (a); show: select a from t }
+  version both extends old { add: insert into t (a, b) }
+  version reader extends both { show: select b from t }
+  version new extends reader { add: insert into t (b) }
+  `
+
+// These seven steps move every read to t.b, while t.a is still written.
+const expand = `
+  add column t.b copy of a; deploy both; retire old; backfill t.b from a
+  deploy reader; retire both; require t.b
+  `
+
+// Says whether the last of these steps can be rolled back.
+fn outcome(steps: Str, from: Str = "old") -> Text {
+  planned = release.assemble(parse("in", "{app}\nplan from {from} \{ {steps} }"))
+  reached = walk(planned.start, planned.steps.map(step => step.action), planned.versions)
+  if Rollback.of(planned, reached).obstacle is some(found) {
+    wording.obstacle(found)
+  } else {
+    "yes"
+  }
+}
+
+test "each step that drops nothing has a reversal" {
+  steps = each(
+    expand,
+    `create table u { a required }; rename table u to w`,
+    "rename column t.spare to extra; set default t.extra; drop default t.extra",
+    "relax t.a; backfill t.spare",
+  )
+  expect outcome(steps) == "yes"
+}
+
+test "rolling back doesn't undo what the newer version wrote" {
+  expect outcome("{expand}; relax t.a; deploy new")
+    == "undoing step 8, can't require t.a: t.a may have nulls (new/add doesn't keep it filled)"
+  expect outcome("{expand}; relax t.a undo \{}; deploy new")
+    == "undoing step 6 by 'deploy both', both/show reads t.a, which may be stale "
+      + "(new/add doesn't keep it synced)"
+}
+
+test "an undo block can repair the data, once the writer that spoils it is gone" {
+  contract = "{expand}; relax t.a; deploy new"
+  expect outcome(contract + ` undo { retire new; backfill t.a from b }`) == "yes"
+  expect outcome(contract + ` undo { backfill t.a from b; retire new }`)
+    .contains("can't require t.a")
+}
+
+test "a dropped column comes back only from a copy" {
+  expect outcome("drop column t.spare; relax t.a") == "step 1 drops data, and has no undo block"
+  expect outcome(`drop column t.spare undo { add column t.spare }`)
+    == "it doesn't bring back the data of t.spare"
+  expect outcome(`drop table t undo { create table t { a required; spare } }`)
+    == "it doesn't bring back the data of t.a"
+
+  contract = `
+    relax t.a undo { backfill t.a from b; require t.a }
+    deploy new; retire reader
+    drop column t.a undo { add column t.a copy of b }
+    `
+  expect outcome("{expand}; {contract}") == "yes"
+}
+
+test "a rollback may leave a broken stage, but not pass through one or end in one" {
+  expect outcome("deploy both") == "yes"
+  expect outcome("deploy both; add column t.b")
+    == "undoing step 2 by 'drop column t.b', both/add uses t.b, which doesn't exist"
+  expect outcome("backfill t.spare", from: "both")
+    == "there's nothing to undo, and both/add uses t.b, which doesn't exist"
+}
+
+test "a rollback has to end with the starting versions, and may keep new columns" {
+  expect outcome(`add column t.b undo {}`) == "yes"
+  steps = each(`retire old undo {}`, `add column t.b undo {}; deploy both undo {}`)
+  expect outcome(steps) == "it doesn't end with just the starting versions live"
+}
+
+test "a step that was refused isn't undone" { expect outcome("add column t.a") == "yes" }
