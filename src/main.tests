@@ -53,3 +53,20 @@ test "input that can't be checked exits with 2" with scenarios {
     expect run_command("--help").stdout.contains("usage")
   })
 }
+
+fn rollback_summary(steps: Str) -> Text {
+  run_command("app.roll -", input: "plan from v1 \{ {steps} }").stdout.split_text("\n\n").list()[1]
+}
+
+test "the last step that permits rollback comes before the first that doesn't" with scenarios {
+  with_tool(() => {
+    expect rollback_summary("") == "The plan has no steps to roll back."
+    expect rollback_summary("add column users.age; backfill users.age")
+      == "Last step that still permits rollback: 2 (backfill users.age)"
+    expect rollback_summary(`retire v1 undo {}; deploy v1 undo {}`) == """
+      Last step that still permits rollback: none
+      No rollback after step 1: it doesn't end with just the starting versions live
+      It's possible again after step 2.
+      """
+  })
+}

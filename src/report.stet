@@ -2,11 +2,16 @@
 import ./database { Database }
 import ./release { Release }
 import ./review { Review }
+import ./stages { Stage }
 import ./syntax { Location }
 import ./wording
 
 pub fn overview(planned: Release, reviewed: Review) -> Text {
-  sections = [timeline(planned, reviewed), verdict(planned, reviewed)]
+  sections = [
+    timeline(planned, reviewed),
+    rollback_summary(planned, reviewed),
+    verdict(planned, reviewed),
+  ]
   sections.map(lines => lines.join("\n") + "\n").join("\n")
 }
 
@@ -16,29 +21,30 @@ fn timeline(planned: Release, reviewed: Review) -> List<Text> {
   var width = "live".size
   for names in live { width = max(width, names.size) }
 
-  var lines: List<Text> = [row("step", "live", width, "action"), row("0", live[0], width, "start")]
+  var lines: List<Text> = [
+    row(width, "step", "live", "rollback", "action"),
+    row(width, "0", live[0], "", "start{mark(reviewed.stages[0])}"),
+  ]
   for index, step in planned.steps {
     number = index + 1
     stage = reviewed.stages[number]
-    mark = if stage.refusal is not none {
-      "  <- REFUSED"
-    } else if stage.is_safe() {
-      ""
-    } else {
-      "  <- UNSAFE"
-    }
-
-    lines.push(row("{number}", live[number], width, "{step.action}{mark}"))
+    permits = if reviewed.obstacles[index] is none { "yes" } else { "no" }
+    lines.push(row(width, "{number}", live[number], permits, "{step.action}{mark(stage)}"))
     for change in changes(reviewed.stages[index].state, stage.state) {
-      lines.push(row("", "", width, "  {change}"))
+      lines.push(row(width, "", "", "", "  {change}"))
     }
   }
 
   lines
 }
 
-fn row(number: Str, live: Str, live_width: Int, text: Str) -> Text {
-  "{number.pad_start(4)}  {live.pad_end(live_width)}  {text}"
+fn row(live_width: Int, number: Str, live: Str, permits_rollback: Str, text: Str) -> Text {
+  "{number.pad_start(4)}  {live.pad_end(live_width)}  {permits_rollback.pad_end(8)}  {text}"
+}
+
+fn mark(stage: Stage) -> Text {
+  if stage.is_safe() { return "" }
+  if stage.refusal is none { "  <- UNSAFE" } else { "  <- REFUSED" }
 }
 
 fn live_versions(state: Database) -> Text {
@@ -62,6 +68,28 @@ fn changes(before: Database, after: Database) -> List<Text> {
         lines.push("{table_name}.{name} {status}")
       }
     }
+  }
+
+  lines
+}
+
+fn rollback_summary(planned: Release, reviewed: Review) -> List<Text> {
+  if planned.steps.is_empty() { return ["The plan has no steps to roll back."] }
+
+  last = reviewed.last_rollback_step()
+  named: Text = if last == 0 { "none" } else { "{last} ({planned.steps[last - 1].action})" }
+  var lines: List<Text> = ["Last step that still permits rollback: {named}"]
+  if reviewed.obstacles.get(last) is some(some(obstacle)) {
+    lines.push("No rollback after step {last + 1}: {wording.obstacle(obstacle)}")
+  }
+
+  var reopened = List<Int>()
+  for index in last..reviewed.obstacles.size {
+    if reviewed.obstacles[index] is none { reopened.push(index + 1) }
+  }
+
+  if not reopened.is_empty() {
+    lines.push("It's possible again after {step_numbers(reopened)}.")
   }
 
   lines

@@ -1,9 +1,12 @@
 // The verdict on a whole plan.
 import ./release { Release }
+import ./rollback { Obstacle, Rollback }
 import ./stages { Stage, is_walk, walk }
 
-// Stage 0 is the start, and stage n follows step n.
-pub data Review { stages: List<Stage> }
+pub data Review {
+  stages: List<Stage>,         // Stage 0 is the start, and stage n follows step n.
+  obstacles: List<Obstacle?>,  // For each step, what stands in the way of rolling back after it.
+}
 
 pub fn Review.of(planned: Release) -> Review {
   claim is_walk(
@@ -12,12 +15,32 @@ pub fn Review.of(planned: Release) -> Review {
     planned.steps.map(step => step.action),
     planned.versions,
   )
+  claim result.obstacles.size == planned.steps.size
+  claim every index, obstacle in result.obstacles {
+    obstacle == Rollback.of(planned, result.stages[..index + 2]).obstacle
+  }
 
-  Review { stages: walk(planned.start, planned.steps.map(step => step.action), planned.versions) }
+  reached = walk(planned.start, planned.steps.map(step => step.action), planned.versions)
+  var obstacles = List<Obstacle?>()
+  for number in 1..reached.size {
+    obstacles.push(Rollback.of(planned, reached[..number + 1]).obstacle)
+  }
+
+  Review { stages: reached, obstacles }
 }
 
 pub fn Review.is_safe(self) -> Bool {
   claim result == every stage in @stages { stage.refusal is none and stage.state.is_healthy() }
 
   @stages.all(stage => stage.is_safe())
+}
+
+// Returns 0 if not even the first step permits rollback. An undo block can reopen the way back at a
+// later step, but naming that one would suggest that all the steps before it permit it too.
+pub fn Review.last_rollback_step(self) -> Int {
+  claim 0 <= result <= @obstacles.size
+  claim every index in 0..result { @obstacles[index] is none }
+  claim result == @obstacles.size or @obstacles[result] is not none
+
+  @obstacles.find_where(obstacle => obstacle is not none) else @obstacles.size
 }
