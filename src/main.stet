@@ -1,4 +1,4 @@
-// rollcheck FILE...
+// rollcheck [--step N] FILE...
 //
 // Checks a database release plan. README.md describes the language and the exit codes.
 import cli
@@ -12,6 +12,7 @@ import ./review { Review }
 // Checks every query of every live version at every step of a database release plan.
 data Options {
   files: Files,  // the tables, the versions and one plan, in any order (- is standard input)
+  step: Int?,    // show the columns after step N, and the way back from it
 }
 
 type Files = List<cli.FileOrDash> where it.size > 0
@@ -37,10 +38,17 @@ fn report_error(exit_code: u8, message: Str) -> u8 {
 fn main() -> u8 {
   options = cli.read<Options>("rollcheck") catch e { return cli.report(e) }
   planned = read_release(options.files) catch e { return report_error(2, "{e}") }
-  reviewed = Review.of(planned)
-  io.write_stdout(report.overview(planned, reviewed)) catch e {
-    return report_error(3, "the output is incomplete: {e}")
+  if options.step is some(number) and not (0 <= number <= planned.steps.size) {
+    return report_error(2, "--step has to be from 0 to {planned.steps.size}")
   }
+
+  reviewed = Review.of(planned)
+  output = match options.step {
+    some(number) => report.close_up(planned, reviewed, number)
+    none => report.overview(planned, reviewed)
+  }
+
+  io.write_stdout(output) catch e { return report_error(3, "the output is incomplete: {e}") }
 
   if reviewed.is_safe() { 0 } else { 1 }
 }

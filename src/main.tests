@@ -70,3 +70,36 @@ test "the last step that permits rollback comes before the first that doesn't" w
       """
   })
 }
+
+test "--step shows the columns and the way back" with scenarios {
+  with_tool(() => {
+    expected = """
+      After step 4 (backfill users.full_name from name), live: v2
+        users.id is complete, required, with a default
+        users.name is complete, required
+        users.email may have nulls (not declared filled)
+        users.full_name is complete
+
+      Rollback is possible.
+        undo step 3: deploy v1
+        undo step 2: retire v2
+        undo step 1: drop column users.full_name
+
+      SAFE: every query of every live version is valid at every step.
+
+      """
+    expect run_command("--step 4 app.roll careful.roll") == CommandResult { stdout: expected }
+    expect run_command("--step 11 app.roll careful.roll").stdout
+      .contains("\nNo rollback: step 11 drops data, and has no undo block\n")
+  })
+}
+
+test "--step has to name a step, and still judges the whole plan" with scenarios {
+  with_tool(() => {
+    expect run_command("--step 0 app.roll hasty.roll").exit_code == 1
+    for number in [-1, 8] {
+      expect run_command("--step={number} app.roll hasty.roll")
+        == input_error("--step has to be from 0 to 7")
+    }
+  })
+}

@@ -2,17 +2,67 @@
 import ./database { Database }
 import ./release { Release }
 import ./review { Review }
+import ./rollback { Rollback }
 import ./stages { Stage }
 import ./syntax { Location }
 import ./wording
 
 pub fn overview(planned: Release, reviewed: Review) -> Text {
-  sections = [
+  paragraphs([
     timeline(planned, reviewed),
     rollback_summary(planned, reviewed),
     verdict(planned, reviewed),
-  ]
+  ])
+}
+
+// Shows the database after one step, and the whole way back from there.
+pub fn close_up(planned: Release, reviewed: Review, number: Int) -> Text {
+  require 0 <= number <= planned.steps.size
+
+  state = reviewed.stages[number].state
+  heading: Text = if number == 0 {
+    "At the start"
+  } else {
+    "After step {number} ({planned.steps[number - 1].action})"
+  }
+
+  var sections: List<List<Text>> = [["{heading}, live: {live_versions(state)}"] + columns(state)]
+  if number > 0 {
+    sections.push(way_back(Rollback.of(planned, reviewed.stages[..number + 1])))
+  }
+
+  sections.push(verdict(planned, reviewed))
+  paragraphs(sections)
+}
+
+fn paragraphs(sections: [List<Text>]) -> Text {
   sections.map(lines => lines.join("\n") + "\n").join("\n")
+}
+
+fn columns(state: Database) -> List<Text> {
+  var lines = List<Text>()
+  for table_name, owner in state.schema {
+    for name in owner.columns.keys().sorted_by(key => owner.columns[key].id) {
+      column = owner.columns[name]
+      required = if column.is_required { ", required" } else { "" }
+      with_default = if column.has_default { ", with a default" } else { "" }
+      lines.push(
+        "  {table_name}.{name} {wording.completeness(owner, name)}{required}{with_default}"
+      )
+    }
+  }
+
+  lines
+}
+
+fn way_back(back: Rollback) -> List<Text> {
+  heading: Text = if back.obstacle is some(obstacle) {
+    "No rollback: {wording.obstacle(obstacle)}"
+  } else {
+    "Rollback is possible."
+  }
+
+  [heading] + back.moves.map(move => "  undo step {move.undoes}: {move.action}")
 }
 
 // A row for each step, and below it the columns that it made complete or incomplete.
