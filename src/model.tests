@@ -1,0 +1,197 @@
+// A slow model that shares nothing with the checker. It has one table, t, with real rows, and runs
+// the live queries until it has every row that they could make. Then it looks at the rows.
+
+pub type Query =
+  | select(column: Text, accepts_null: Bool)
+  | insert(columns: List<Text>, may_be_null: Bool)
+  | update(columns: List<Text>, may_be_null: Bool)
+
+pub type Action =
+  | set_live(version: Int, Bool)
+  | add(column: Text, copy_of: Text?, has_default: Bool)
+  | drop(column: Text)
+  | rename(column: Text, new_name: Text)
+  | set_required(column: Text, Bool)
+  | set_default(column: Text, Bool)
+  | fill(column: Text)
+  | fill_from(column: Text, source: Text)
+
+// `latest` is what a reader ought to find: the last value written to any copy of this data.
+data Cell { value: Int?, latest: Int? }
+data Column { name: Text, fact: Int, is_required: Bool, has_default: Bool }
+type Row = List<Cell>
+
+const default_value = 3
+const backfill_value = 4
+const not_copied = 5  // A new copy is never right by luck.
+
+pub type World {
+  versions: List<List<Query>>,
+  live: Set<Int> = Set(),
+  columns: List<Column> = [],
+  rows: Set<Row>,
+  facts: Int = 0,
+}
+
+pub fn World.new(versions: [List<Query>]) -> World { World { versions, rows: Set.of([Row()]) } }
+
+// Returns none if the action can't be taken.
+pub fn World.after(self, action: Action) -> World? {
+  var next = copy self
+  match action {
+    :set_live(version, is_live) => {
+      if @live.has(version) == is_live { return none }
+      if is_live { next.live.add(version) } else { next.live.swap_remove(version) }
+    }
+    :add(name, copy_of, has_default) => {
+      if @find(name) is not none { return none }
+      fact = if copy_of is some(source) { @columns[try @find(source)].fact } else { @facts }
+      next.facts += 1
+      next.columns.push(Column { name, fact, is_required: false, has_default })
+      value: Int? = if has_default { default_value } else { none }
+      next.rows = @changed_rows(row => row.push(Cell {
+        value,
+        latest: if copy_of is none { value } else { not_copied },
+      }))
+    }
+    :drop(name) => {
+      at = try @find(name)
+      others = @group(at).filter(other => other != at)
+      if not @is_stale(at) and others.size > 0 and others.all(other => @is_stale(other)) {
+        return none
+      }
+
+      _ = next.columns.remove(at)
+      next.rows = @changed_rows(row => { _ = row.remove(at) })
+    }
+    :rename(name, new_name) => {
+      if @find(new_name) is not none { return none }
+      next.columns[try @find(name)].name = new_name
+    }
+    :set_required(name, is_required) => {
+      at = try @find(name)
+      if @columns[at].is_required == is_required { return none }
+      if is_required and (@has_null(at) or @is_stale(at)) { return none }
+      next.columns[at].is_required = is_required
+    }
+    :set_default(name, has_default) => {
+      at = try @find(name)
+      if @columns[at].has_default == has_default { return none }
+      next.columns[at].has_default = has_default
+    }
+    :fill(name) => {
+      at = try @find(name)
+      if @is_stale(at) { return none }
+      next.rows = @changed_rows(row => if row[at].value is none {
+        row = @written(row, [name], backfill_value)
+      })
+    }
+    :fill_from(name, source) => {
+      (at, from) = (try @find(name), try @find(source))
+      if at == from or not @group(at).has(from) or @is_stale(from) { return none }
+      next.rows = @changed_rows(row => row[at] = row[from])
+      if next.rows.any(row => @violates(row)) { return none }
+    }
+  }
+
+  next.run_queries()
+  next
+}
+
+// Returns the live queries that fail or get a wrong answer, as the checker names them.
+pub fn World.bad_queries(self) -> Set<Text> {
+  var bad = Set<Text>()
+  for version in @live {
+    for number, query in @versions[version] {
+      works = match query {
+        :select(name, accepts_null) =>
+          @find(name) is some(at) and not @is_stale(at) and (accepts_null or not @has_null(at))
+        else => @rows_made_by(query) is not none
+      }
+
+      if not works { bad.add("v{version}/q{number}") }
+    }
+  }
+
+  bad
+}
+
+// Says of each column whether it has a null, and whether it's stale.
+pub fn World.column_states(self) -> Map<Text, (Bool, Bool)> {
+  var states = Map<Text, (Bool, Bool)>()
+  for at, column in @columns { states[column.name] = (@has_null(at), @is_stale(at)) }
+  states
+}
+
+pub fn World.is_back_at(self, start: World) -> Bool {
+  for was, column in start.columns {
+    at = @find(column.name) else return false
+    if @columns[at].fact != column.fact or (@is_stale(at) and not start.is_stale(was)) {
+      return false
+    }
+  }
+
+  @live == start.live
+}
+
+fn World.run_queries(edit self) {
+  loop {
+    before = @rows.size
+    for version in @live.keys() {
+      for query in copy @versions[version] { @rows.extend(@rows_made_by(query) else []) }
+    }
+
+    if @rows.size == before { return }
+  }
+}
+
+// Returns none if the database would reject the query.
+fn World.rows_made_by(self, query: Query) -> List<Row>? {
+  (targets, names, may_be_null): (List<Row>, List<Text>, Bool) = match query {
+    :select(_, _) => return []
+    :insert(columns, nullable) => ([@default_row()], columns, nullable)
+    :update(columns, nullable) => (@rows.keys(), columns, nullable)
+  }
+
+  if names.any(name => @find(name) is none) { return none }
+  values: List<Int?> = if may_be_null { [1, 2, none] } else { [1, 2] }
+  made = targets.flat_map(row => values.map(value => @written(row, names, value)))
+  if made.any(row => @violates(row)) { none } else { made }
+}
+
+fn World.default_row(self) -> Row {
+  values: List<Int?> =
+    @columns.map(column => if column.has_default { some(default_value) } else { none })
+  List.filled_by(values.size, at => Cell { value: values[at], latest: values[@group(at)[0]] })
+}
+
+fn World.written(self, row: Row, names: [Text], value: Int?) -> Row {
+  var changed = copy row
+  for at, column in @columns {
+    if not names.has(column.name) { continue }
+    changed[at].value = value
+    for other in @group(at) { changed[other].latest = value }
+  }
+
+  changed
+}
+
+fn World.changed_rows(self, change: fn(edit Row)) -> Set<Row> {
+  var rows = @rows.keys()
+  for edit row in rows { change(edit row) }
+  Set.of(rows)
+}
+
+fn World.violates(self, row: Row) -> Bool {
+  @positions().any(at => @columns[at].is_required and row[at].value is none)
+}
+
+fn World.positions(self) -> List<Int> { List.filled_by(@columns.size, at => at) }
+fn World.find(self, name: Str) -> Int? { @columns.find_where(column => column.name == name) }
+
+fn World.group(self, at: Int) -> List<Int> {
+  @positions().filter(other => @columns[other].fact == @columns[at].fact)
+}
+
+fn World.has_null(self, at: Int) -> Bool { @rows.any(row => row[at].value is none) }
+fn World.is_stale(self, at: Int) -> Bool { @rows.any(row => row[at].value != row[at].latest) }
