@@ -22,7 +22,14 @@ fn parse_declaration(edit reader: Reader) -> Declaration {
 fn parse_table(edit reader: Reader) -> TableDeclaration {
   at = reader.location()
   name = reader.name("table")
-  TableDeclaration { name, columns: reader.block(parse_column), at }
+  TableDeclaration { name, columns: reader.block(parse_table_entry), at }
+}
+
+// People who are used to SQL will write a type or a comma here, so say what's allowed.
+fn parse_table_entry(edit reader: Reader) -> ColumnDeclaration {
+  column = parse_column(edit reader)
+  if reader.is_at_statement_end() { return column }
+  fail reader.unexpected("'required', 'default', 'filled', 'copy of', 'synced' or a new line")
 }
 
 fn parse_column(edit reader: Reader) -> ColumnDeclaration {

@@ -37,7 +37,10 @@ test "a file that was saved on Windows reads the same" {
 }
 
 test "a mistake in a table is reported with its line" {
-  expect error_in("table t \{\n a int\n}") == "in:2: expected the end of the line, but found 'int'"
+  expect error_in("table t \{\n a int\n}")
+    == "in:2: expected 'required', 'default', 'filled', 'copy of', 'synced' or a new line, "
+      + "but found 'int'"
+  expect error_in(`table t {} x`) == "in:1: expected the end of the line, but found 'x'"
   expect error_in(`table t { a`) == "in:1: expected '}', but found the end of the file"
   expect error_in(`table t { é }`) == "in:1: expected the name of a column, but found 'é'"
   expect error_in("table\n") == "in:1: expected the name of a table, but found the end of the line"
