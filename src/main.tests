@@ -4,6 +4,7 @@ import server/scenarios { CommandResult, run_command, write_file }
 const app: Str = embed "../examples/app.roll"
 const careful: Str = embed "../examples/careful.roll"
 const hasty: Str = embed "../examples/hasty.roll"
+const reversible: Str = embed "../examples/reversible.roll"
 const careful_report: Str = embed "../test/careful.out"
 const hasty_report: Str = embed "../test/hasty.out"
 
@@ -101,5 +102,13 @@ test "--step has to name a step, and still judges the whole plan" with scenarios
       expect run_command("--step={number} app.roll hasty.roll")
         == input_error("--step has to be from 0 to 7")
     }
+  })
+}
+
+test "undo blocks can keep rollback open past a dropped column" with scenarios {
+  with_tool(() => {
+    ran = run_command("app.roll -", input: reversible)
+    expect ran.exit_code == 0
+    expect ran.stdout.contains("permits rollback: 11 (drop column users.name)\n\nSAFE")
   })
 }
