@@ -4,7 +4,10 @@
 - Does losing rollback make a plan unsafe? Decided: no. Every plan that removes a column gives up
   rollback at some step, so that is reported, and doesn't change the exit code.
 - What is a rollback? Decided: undoing every step so far, last first, back to the versions that
-  the plan started from. The data stays as the newer versions left it.
+  the plan started from. The data stays as the newer versions left it. Going back just one version isn't
+  reported separately, and an `undo` block that doesn't work only costs the rollback.
+- Can a copy be in another table, be made from several columns, or be kept up by a trigger? Decided:
+  no. A copy mirrors one column of its own table, and only queries and backfills write it.
 
 ## Rules that must always hold
 1. A plan is called safe only if every query of every version that may be live works at every step.
@@ -14,4 +17,24 @@
 4. A column can't be made required before it's complete.
 5. A step is said to permit rollback only if every query works at every stage of the way back, and
    the starting versions get their data back.
-6. A plan that would do no harm isn't reported.
+6. A query that's sure to work isn't reported.
+
+## Other rules
+- A refused step makes the plan unsafe and changes nothing. Checking goes on, and a rollback skips it.
+- A step is refused if it names what doesn't exist, or sets what's set already, as in deploying a
+  live version. A backfill may be repeated.
+- A backfill that a live writer spoils isn't a problem by itself. Reading or requiring the column is.
+- A backfill is refused if its source is stale, if it would copy nulls into a required column, or if
+  it has no source and the column is stale. Filling a column's nulls makes its copies stale.
+- Dropping the only current copy is refused while a stale one remains.
+- A column can be added as required only if it has a default and isn't a copy. A table is taken to
+  have rows from the step after it's created.
+- A query that the database would reject is reported, and writes nothing.
+- A query that writes several copies is taken to give them the same value, and copies that both have
+  a default to have the same one. If an insert names no copy, the oldest copy's value is the right one.
+- Having no live version is allowed, as in a maintenance window.
+- A rollback may begin in a broken stage, but not pass through one or end in one. With `undo` blocks
+  it may leave new tables and columns, and changed constraints and defaults, in place.
+- The last step that permits rollback is the one before the first that doesn't. Later steps that
+  permit it again are listed apart.
+- Names are ASCII letters, digits and `_`, and case matters. A version's may also have `.` and `-`.
