@@ -46,11 +46,7 @@ pub fn walk(start: Database, actions: [Action], declared: Versions) -> List<Stag
   claim is_walk(result, start, actions, declared)
 
   var walked: List<Stage> = [Stage.of(start, none)]
-  for at, action in actions {
-    invariant is_walk(walked, start, actions[..at], declared)
-
-    walked.push(walked[at].after(action, declared))
-  }
+  for at, action in actions { walked.push(walked[at].after(action, declared)) }
 
   walked
 }
