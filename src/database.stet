@@ -1,5 +1,8 @@
 // One stage of a release: the tables, and the versions that may be using them.
-import ./definitions { accounts_for, accounts_for_writers, is_valid, only_spoils, runs }
+import ./definitions {
+  accounts_for, accounts_for_writers, alteration_of, is_valid, only_spoils, remembers, runs,
+  table_name_after,
+}
 import ./faults { Fault, faults_of, rejections }
 import ./syntax { Action, Location, Query, TableDeclaration }
 import ./tables { Table }
@@ -61,6 +64,17 @@ pub fn Database.apply(edit self, action: Action, declared_versions: Versions) {
         action is :alter(altered, :backfill(column) | :backfill_from(column, _))
           and altered == table_name
           and column == name
+      }
+    }
+  }
+
+  // Nulls and staleness each follow a column through renames, until a backfill that can mend them.
+  claim if succeeds {
+    every table_name, before in old @schema {
+      every name, _ in before.columns {
+        if @schema.get(table_name_after(action, table_name)) is some(after) {
+          remembers(before, after, name, alteration_of(action, table_name))
+        }
       }
     }
   }

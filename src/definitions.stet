@@ -1,6 +1,6 @@
 // The terms that the claims are written in. None of this runs, and none of it calls the code that
 // it judges.
-import ./syntax { Query }
+import ./syntax { Action, Alteration, Query }
 import ./tables { Column, Table }
 import ./versions { Versions }
 
@@ -92,6 +92,30 @@ pub spec fn only_spoils(before: Map<Text, Table>, after: Map<Text, Table>) -> Bo
           and every name, _ in was.stale { now.stale.has(name) }
       }
   }
+}
+
+pub spec fn table_name_after(action: Action, name: Text) -> Text {
+  if action is :rename_table(renamed, new_name) and renamed == name { new_name } else { name }
+}
+
+pub spec fn alteration_of(action: Action, table_name: Text) -> Alteration? {
+  if action is :alter(altered, alteration) and altered == table_name { alteration } else { none }
+}
+
+// What was wrong with the column is still known, unless the alteration mends or drops it.
+pub spec fn remembers(was: Table, now: Table, name: Text, alteration: Alteration?) -> Bool {
+  match alteration {
+    some(:drop(column)) if column == name => not now.columns.has(name)
+    some(:backfill(column)) if column == name => not was.stale.has(name)
+    some(:backfill_from(column, source)) if column == name => inherits(was, source, now, name)
+    some(:rename(column, new_name)) if column == name => inherits(was, name, now, new_name)
+    else => inherits(was, name, now, name)
+  }
+}
+
+pub spec fn inherits(was: Table, source: Text, now: Table, heir: Text) -> Bool {
+  (now.nulls.has(heir) or not was.nulls.has(source))
+    and (now.stale.has(heir) or not was.stale.has(source))
 }
 
 // The column still holds its own data, and not just its name. It's current, if it was before.

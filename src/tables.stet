@@ -1,5 +1,5 @@
 // What's known about one table: which columns exist, which may have nulls, and which may be stale.
-import ./definitions { accounts_for, leaves_null, leaves_stale, meets_requirements }
+import ./definitions { accounts_for, leaves_null, leaves_stale, meets_requirements, remembers }
 import ./syntax { Alteration, ColumnDeclaration, Query }
 
 // Ids count up as columns are added, and survive a rename. `origin` is the id of the column that
@@ -68,6 +68,9 @@ pub spec fn Table.requires(self, name: Text) -> Bool {
 
 pub fn Table.alter(edit self, alteration: Alteration) {
   claim if fails { identical(self, old self) }
+  claim if succeeds {
+    every name, _ in old @columns { remembers(old self, self, name, alteration) }
+  }
 
   // An optional column can be made required exactly when it's complete.
   claim if alteration is :make_required(name) {
