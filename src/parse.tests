@@ -95,6 +95,7 @@ test "a step is printed as it was written" {
     "drop table t",
     "rename table t to u",
     "add column t.a",
+    "add column t.a copy of b required default",
     "drop column t.a",
     "rename column t.a to b",
     "require t.a",

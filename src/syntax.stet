@@ -25,6 +25,18 @@ pub data ColumnDeclaration {
   is_synced: Bool = false,
 }
 
+pub ColumnDeclaration is Shown {
+  fn text(self) -> Text {
+    var text = copy @name
+    if @copy_of is some(source) { text += " copy of {source}" }
+    if @is_synced { text += " synced" }
+    if @is_required { text += " required" }
+    if @has_default { text += " default" }
+    if @is_filled { text += " filled" }
+    text
+  }
+}
+
 pub data TableDeclaration { name: Text, columns: List<ColumnDeclaration>, at: Location }
 
 pub data ColumnName { table_name: Text, column: Text }
@@ -87,7 +99,7 @@ pub Action is Shown {
       :create_table(declared) => "create table {declared.name}"
       :drop_table(name) => "drop table {name}"
       :rename_table(name, new_name) => "rename table {name} to {new_name}"
-      :alter(name, :add(declared)) => "add column {name}.{declared.name}"
+      :alter(name, :add(declared)) => "add column {name}.{declared}"
       :alter(name, :drop(column)) => "drop column {name}.{column}"
       :alter(name, :rename(column, new_name)) => "rename column {name}.{column} to {new_name}"
       :alter(name, :make_required(column)) => "require {name}.{column}"

@@ -1,6 +1,6 @@
 step  live   rollback  action
    0  v1               start
-   1  v1     yes       add column users.full_name
+   1  v1     yes       add column users.full_name copy of name
                          users.full_name may be stale (not backfilled yet)
    2  v1 v2  yes       deploy v2
    3  v1 v2  yes       backfill users.full_name from name
