@@ -1,5 +1,8 @@
 // These tests run the real main on a simulated machine.
+import random
 import server/scenarios { CommandResult, run_command, write_file }
+import ./printed { check_close_up, check_overview }
+import ./samples { some_release }
 
 const app: Str = embed "../examples/app.roll"
 const careful: Str = embed "../examples/careful.roll"
@@ -110,5 +113,24 @@ test "undo blocks can keep rollback open past a dropped column" with scenarios {
     ran = run_command("app.roll -", input: reversible)
     expect ran.exit_code == 0
     expect ran.stdout.contains("permits rollback: 11 (drop column users.name)\n\nSAFE")
+  })
+}
+
+test "what's printed for a random release, and the exit code, agree with the model" with scenarios {
+  var rng = random.new(each(100..110))
+  with_tool(() => {
+    for _ in 0..100 {
+      sample = some_release(edit rng)
+      exit_code = if sample.outcomes.all(outcome => outcome.is_safe()) { 0 } else { 1 }
+      number = rng.below(sample.outcomes.size)
+      overview = run_command("-", input: sample.text)
+      close_up = run_command("--step {number} -", input: sample.text)
+      for ran in [overview, close_up] {
+        expect (ran.exit_code, ran.stderr, sample.text) == (exit_code, "", sample.text)
+      }
+
+      check_overview(sample, overview.stdout)
+      check_close_up(sample, number, close_up.stdout)
+    }
   })
 }

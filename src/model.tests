@@ -18,7 +18,7 @@ pub type Action =
 
 // `latest` is what a reader ought to find: the last value written to any copy of this data.
 data Cell { value: Int?, latest: Int? }
-data Column { name: Text, fact: Int, is_required: Bool, has_default: Bool }
+data Column { name: Text, serial: Int, fact: Int, is_required: Bool, has_default: Bool }
 type Row = List<Cell>
 
 const default_value = 3
@@ -30,7 +30,7 @@ pub type World {
   live: Set<Int> = Set(),
   columns: List<Column> = [],
   rows: Set<Row>,
-  facts: Int = 0,
+  columns_made: Int = 0,
 }
 
 pub fn World.new(versions: [List<Query>]) -> World { World { versions, rows: Set.of([Row()]) } }
@@ -45,9 +45,10 @@ pub fn World.after(self, action: Action) -> World? {
     }
     :add(name, copy_of, has_default) => {
       if @find(name) is not none { return none }
-      fact = if copy_of is some(source) { @columns[try @find(source)].fact } else { @facts }
-      next.facts += 1
-      next.columns.push(Column { name, fact, is_required: false, has_default })
+      serial = @columns_made
+      fact = if copy_of is some(source) { @columns[try @find(source)].fact } else { serial }
+      next.columns_made += 1
+      next.columns.push(Column { name, serial, fact, is_required: false, has_default })
       value: Int? = if has_default { default_value } else { none }
       next.rows = @changed_rows(row => row.push(Cell {
         value,
@@ -116,11 +117,29 @@ pub fn World.bad_queries(self) -> Set<Text> {
   bad
 }
 
-// Says of each column whether it has a null, and whether it's stale.
-pub fn World.column_states(self) -> Map<Text, (Bool, Bool)> {
-  var states = Map<Text, (Bool, Bool)>()
-  for at, column in @columns { states[column.name] = (@has_null(at), @is_stale(at)) }
-  states
+pub fn World.live_versions(self) -> List<Text> {
+  @live.keys().sorted().map(version => "v{version}")
+}
+
+// The name is qualified by the table's. The serial number follows a column through renames.
+pub data ColumnState {
+  name: Text,
+  serial: Int,
+  has_null: Bool,
+  is_stale: Bool,
+  is_required: Bool,
+  has_default: Bool,
+}
+
+pub fn World.column_states(self) -> List<ColumnState> {
+  @positions().map(at => ColumnState {
+    name: "t.{@columns[at].name}",
+    serial: @columns[at].serial,
+    has_null: @has_null(at),
+    is_stale: @is_stale(at),
+    is_required: @columns[at].is_required,
+    has_default: @columns[at].has_default,
+  })
 }
 
 pub fn World.is_back_at(self, start: World) -> Bool {

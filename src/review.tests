@@ -1,182 +1,55 @@
 // Compares the checker with the model, on random releases.
-import random { Rng }
-import ./model { Action, Query, World }
+import random
 import ./parse { parse }
+import ./samples { Outcome, some_release }
 
-const names: List<Text> = ["a", "b", "c"]
-const version_count = 3
-
-data Step { action: Action, undo: List<Action>? }
-
-fn chance(edit rng: Rng, percent: Int) -> Bool { rng.below(100) < percent }
-
-fn some_name(edit rng: Rng) -> Text { names[[0, 0, 1, 1, 2][rng.below(5)]] }
-
-fn some_query(edit rng: Rng) -> Query {
-  columns = Set.of(List.filled_by(1 + rng.below(3), _ => some_name(edit rng))).keys()
-  nullable = chance(edit rng, 30)
-  match rng.below(3) {
-    0 => :select(columns[0], nullable)
-    1 => :insert(columns, nullable)
-    else => :update(columns, nullable)
-  }
-}
-
-fn some_action(edit rng: Rng) -> Action {
-  (name, other, flag) = (some_name(edit rng), some_name(edit rng), chance(edit rng, 50))
-  match rng.below(14) {
-    0..=4 => :set_live(rng.below(version_count), flag)
-    5 | 6 => :add(name, if chance(edit rng, 80) { other } else { none }, flag)
-    7 => :drop(name)
-    8 => :rename(name, other)
-    9 => :set_required(name, flag)
-    10 => :set_default(name, flag)
-    11 => :fill(name)
-    else => :fill_from(name, other)
-  }
-}
-
-fn query_text(query: Query) -> Text {
-  match query {
-    :select(name, accepts_null) => "select {marked([name], accepts_null)} from t"
-    :insert(columns, nullable) => "insert into t ({marked(columns, nullable)})"
-    :update(columns, nullable) => "update t set {marked(columns, nullable)}"
-  }
-}
-
-fn marked(columns: [Text], nullable: Bool) -> Text {
-  columns.map(name => if nullable { "{name}?" } else { name }).join(", ")
-}
-
-fn action_text(action: Action) -> Text {
-  match action {
-    :set_live(version, true) => "deploy v{version}"
-    :set_live(version, false) => "retire v{version}"
-    :add(name, copy_of, has_default) => {
-      source = copy_of.map(other => "copy of {other}") else ""
-      "add column t.{name} {source} {if has_default { "default" } else { "" }}"
-    }
-    :drop(name) => "drop column t.{name}"
-    :rename(name, new_name) => "rename column t.{name} to {new_name}"
-    :set_required(name, true) => "require t.{name}"
-    :set_required(name, false) => "relax t.{name}"
-    :set_default(name, true) => "set default t.{name}"
-    :set_default(name, false) => "drop default t.{name}"
-    :fill(name) => "backfill t.{name}"
-    :fill_from(name, source) => "backfill t.{name} from {source}"
-  }
-}
-
-fn step_text(step: Step) -> Text {
-  undo = step.undo.map(actions => " undo \{ {actions.map(action_text).join("; ")} }") else ""
-  "{action_text(step.action)}{undo}\n"
-}
-
-fn opposite(action: Action) -> List<Action>? {
-  match action {
-    :set_live(version, flag) => [:set_live(version, not flag)]
-    :add(name, _, _) => [:drop(name)]
-    :drop(_) => none
-    :rename(name, new_name) => [:rename(new_name, name)]
-    :set_required(name, flag) => [:set_required(name, not flag)]
-    :set_default(name, flag) => [:set_default(name, not flag)]
-    :fill(_) | :fill_from(_, _) => []
-  }
-}
-
-fn can_roll_back(reached: World, taken: [Step], start: World) -> Bool {
-  var world = copy reached
-  for step in reverse taken {
-    actions = step.undo else opposite(step.action) else return false
-    for action in actions {
-      world = world.after(action) else return false
-      if not world.bad_queries().is_empty() { return false }
-    }
-  }
-
-  world.bad_queries().is_empty() and world.is_back_at(start)
-}
-
-// Returns the columns of a starting table, and the actions that give the model the same one.
-fn some_table(edit rng: Rng) -> (Text, List<Action>) {
-  add_a = Action.add("a", none, false)
-  require_a: List<Action> = [add_a, :fill("a"), :set_required("a", true)]
-  copy_a: List<Action> = [:add("b", "a", false), :fill_from("b", "a")]
-  match rng.below(4) {
-    0 => ("a; b default filled", [add_a, :add("b", none, true)])
-    1 => ("a required", require_a)
-    2 => ("a; b copy of a synced", [add_a] + copy_a)
-    else => ("a required; b copy of a synced filled", require_a + copy_a)
-  }
-}
-
-// What's true after a step.
-data Outcome {
+// What the checker and the model have to agree on after a step.
+data Findings {
   is_refused: Bool,
   bad_queries: Set<Text>,
-  columns: Map<Text, (Bool, Bool)>,
+  nulls: Set<Text>,
+  stale: Set<Text>,
   permits_rollback: Bool,
 }
 
-// Returns the text of a release, and what the model makes of each of its steps.
-fn some_release(edit rng: Rng) -> (Text, List<Outcome>) {
-  queries =
-    List.filled_by(version_count, _ => List.filled_by(rng.below(3), _ => some_query(edit rng)))
-  (columns, setup) = some_table(edit rng)
-  var text = "table t \{ {columns} }\n", start = World(queries)
-  for action in setup + [:set_live(0, true)] { start = start.after(action) else panic("bad setup") }
-  for version, list in queries {
-    entries = List.filled_by(list.size, number => "q{number}: {query_text(list[number])}")
-    text += "version v{version} \{ {entries.join("; ")} }\n"
-  }
-
-  var world = copy start, steps = "", taken = List<Step>(), outcomes = List<Outcome>()
-  while outcomes.size < 8 {
-    var step = Step { action: some_action(edit rng), undo: none }
-    next = world.after(step.action)
-    if next is none and chance(edit rng, 85) { continue }
-    if chance(edit rng, 25) {
-      step.undo = (opposite(step.action) else []).first_items(rng.below(3))
-        + List.filled_by(rng.below(2), _ => some_action(edit rng))
-    }
-
-    steps += step_text(step)
-    if next is some(changed) {
-      world = changed
-      taken.push(step)
-    }
-
-    outcomes.push(Outcome {
-      is_refused: next is none,
-      bad_queries: world.bad_queries(),
-      columns: world.column_states(),
-      permits_rollback: can_roll_back(world, taken, start),
-    })
-  }
-
-  ("{text}plan from v0 \{\n{steps}}", outcomes)
-}
-
-fn Review.outcome(self, number: Int) -> Outcome {
+fn Review.findings(self, number: Int) -> Findings {
   stage = @stages[number]
-  t = stage.state.schema["t"]
-  Outcome {
+  var nulls = Set<Text>(), stale = Set<Text>()
+  for table_name, owner in stage.state.schema {
+    nulls.extend(owner.nulls.map((name, _) => "{table_name}.{name}"))
+    stale.extend(owner.stale.map((name, _) => "{table_name}.{name}"))
+  }
+
+  Findings {
     is_refused: stage.refusal is not none,
     bad_queries: Set.of(stage.faults.map(found => found.query)),
-    columns: Map.of(t.columns.keys(), name => (name, (t.nulls.has(name), t.stale.has(name)))),
-    permits_rollback: @obstacles[number - 1] is none,
+    nulls,
+    stale,
+    permits_rollback: number == 0 or @obstacles[number - 1] is none,
+  }
+}
+
+fn findings_of(outcome: Outcome) -> Findings {
+  columns = outcome.world.column_states()
+  Findings {
+    is_refused: outcome.is_refused,
+    bad_queries: outcome.world.bad_queries(),
+    nulls: Set.of(columns.filter(column => column.has_null).map(column => column.name)),
+    stale: Set.of(columns.filter(column => column.is_stale).map(column => column.name)),
+    permits_rollback: outcome.permits_rollback,
   }
 }
 
 test "the checker agrees with a database that runs the queries" {
   var rng = random.new(each(0..20))
   for _ in 0..500 {
-    (text, outcomes) = some_release(edit rng)
-    reviewed = Review.of(release.assemble(parse("in", text)))
+    sample = some_release(edit rng)
+    reviewed = Review.of(release.assemble(parse("in", sample.text)))
 
     // The text is on both sides so that a failure shows it.
-    for index, outcome in outcomes {
-      expect (index + 1, reviewed.outcome(index + 1), text) == (index + 1, outcome, text)
+    for number, outcome in sample.outcomes {
+      expect (number, reviewed.findings(number), sample.text)
+        == (number, findings_of(outcome), sample.text)
     }
   }
 }
