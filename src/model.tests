@@ -1,10 +1,11 @@
 // A slow model that shares nothing with the checker. It has one table, t, with real rows, and runs
 // the live queries until it has every row that they could make. Then it looks at the rows.
 
-pub type Query =
-  | select(column: Text, accepts_null: Bool)
-  | insert(columns: List<Text>, may_be_null: Bool)
-  | update(columns: List<Text>, may_be_null: Bool)
+pub type Verb = select | insert | update | delete
+
+// A column that a query reads or writes, and whether it's marked with `?`.
+pub data Use { column: Text, is_nullable: Bool }
+pub data Query { verb: Verb, reads: List<Use>, writes: List<Use> }
 
 pub type Action =
   | set_live(version: Int, Bool)
@@ -99,22 +100,41 @@ pub fn World.after(self, action: Action) -> World? {
   next
 }
 
-// Returns the live queries that fail or get a wrong answer, as the checker names them.
-pub fn World.bad_queries(self) -> Set<Text> {
-  var bad = Set<Text>()
+// Says of each live query how it fails, or gets a wrong answer, in the words of the report.
+pub fn World.faults(self) -> Set<Text> {
+  var found = Set<Text>()
   for version in @live {
     for number, query in @versions[version] {
-      works = match query {
-        :select(name, accepts_null) =>
-          @find(name) is some(at) and not @is_stale(at) and (accepts_null or not @has_null(at))
-        else => @rows_made_by(query) is not none
-      }
-
-      if not works { bad.add("v{version}/q{number}") }
+      found.extend(@faults_of(query).map(fault => "v{version}/q{number} {fault}"))
     }
   }
 
-  bad
+  found
+}
+
+fn World.faults_of(self, query: Query) -> List<Text> {
+  var found = @missing(query).map(name => "uses t.{name}, which doesn't exist")
+  made = @rows_made_by(query)
+  for at, column in @columns {
+    if column.is_required and made.any(row => row[at].value is none) {
+      found.push("may leave t.{column.name} null, but it's required")
+    }
+  }
+
+  for read in query.reads {
+    at = @find(read.column) else continue
+    if @is_stale(at) {
+      found.push("reads t.{read.column}, which may be stale")
+    } else if @has_null(at) and not read.is_nullable {
+      found.push("needs a value in t.{read.column}, which may have nulls")
+    }
+  }
+
+  found
+}
+
+fn World.missing(self, query: Query) -> List<Text> {
+  (query.reads + query.writes).map(use => use.column).filter(name => @find(name) is none)
 }
 
 pub fn World.live_versions(self) -> List<Text> {
@@ -157,25 +177,42 @@ fn World.run_queries(edit self) {
   loop {
     before = @rows.size
     for version in @live.keys() {
-      for query in copy @versions[version] { @rows.extend(@rows_made_by(query) else []) }
+      for query in copy @versions[version] {
+        made = @rows_made_by(query)
+        if @missing(query).is_empty() and not made.any(row => @violates(row)) { @rows.extend(made) }
+      }
     }
 
     if @rows.size == before { return }
   }
 }
 
-// Returns none if the database would reject the query.
-fn World.rows_made_by(self, query: Query) -> List<Row>? {
-  (targets, names, may_be_null): (List<Row>, List<Text>, Bool) = match query {
-    :select(_, _) => return []
-    :insert(columns, nullable) => ([@default_row()], columns, nullable)
-    :update(columns, nullable) => (@rows.keys(), columns, nullable)
+// Returns the rows that the query may try to store. Any row may also escape a `where`, so a delete
+// takes none away.
+fn World.rows_made_by(self, query: Query) -> List<Row> {
+  targets: List<Row> = match query.verb {
+    :select | :delete => []
+    :insert => [@default_row()]
+    :update => @rows.keys()
   }
 
-  if names.any(name => @find(name) is none) { return none }
-  values: List<Int?> = if may_be_null { [1, 2, none] } else { [1, 2] }
-  made = targets.flat_map(row => values.map(value => @written(row, names, value)))
-  if made.any(row => @violates(row)) { none } else { made }
+  names = query.writes.map(write => write.column)
+  var made = List<Row>()
+  for row in targets {
+    for value in [1, 2] {
+      changed = @written(row, names, value)
+      made.push(changed)
+      for write in query.writes {
+        if write.is_nullable and @find(write.column) is some(at) {
+          var with_null = copy changed
+          with_null[at] = Cell { value: none, latest: none }
+          made.push(with_null)
+        }
+      }
+    }
+  }
+
+  made
 }
 
 fn World.default_row(self) -> Row {
@@ -184,7 +221,7 @@ fn World.default_row(self) -> Row {
   List.filled_by(values.size, at => Cell { value: values[at], latest: values[@group(at)[0]] })
 }
 
-fn World.written(self, row: Row, names: [Text], value: Int?) -> Row {
+fn World.written(self, row: Row, names: [Text], value: Int) -> Row {
   var changed = copy row
   for at, column in @columns {
     if not names.has(column.name) { continue }

@@ -111,18 +111,18 @@ fn check_verdict(sample: Sample, lines: [Text]) {
   var reported = Set<(Int, Text)>(), expected = Set<(Int, Text)>()
   for line in lines[..count] {
     [place, steps, message, ..] = line.split_text(": ").list() else panic("expected a problem")
-    subject = if message.starts_with("can't ") { message } else { message.cut(' ').0 }
-    for number in steps_in(steps) { reported.add((number, subject)) }
+    for number in steps_in(steps) { reported.add((number, without_cause(message))) }
 
     // The place is the line of that step, or of that query.
     line_number = place.trim_prefix("-:").to_int() else panic("expected a line number")
-    written = subject.strip_prefix("can't ") else subject.cut('/').1 else panic("expected a query")
+    query = message.cut(' ').0.cut('/').1
+    written = query else message.trim_prefix("can't ")
     expect sample.text.lines()[line_number - 1].starts_with(written)
   }
 
   for number, outcome in sample.outcomes {
     if outcome.is_refused { expected.add((number, "can't {outcome.action}")) }
-    for query in outcome.world.bad_queries() { expected.add((number, query)) }
+    for fault in outcome.world.faults() { expected.add((number, fault)) }
   }
 
   expect reported == expected

@@ -33,7 +33,7 @@ fn findings_of(outcome: Outcome) -> Findings {
   columns = outcome.world.column_states()
   Findings {
     is_refused: outcome.is_refused,
-    bad_queries: outcome.world.bad_queries(),
+    bad_queries: Set.of(outcome.world.faults().map(fault => "{fault.cut(' ').0}")),
     nulls: Set.of(columns.filter(column => column.has_null).map(column => column.name)),
     stale: Set.of(columns.filter(column => column.is_stale).map(column => column.name)),
     permits_rollback: outcome.permits_rollback,

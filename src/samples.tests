@@ -1,6 +1,6 @@
 // Draws random releases, each with what the model makes of it.
 import random { Rng }
-import ./model { Action, Query, World }
+import ./model { Action, Query, Use, World }
 
 const names: List<Text> = ["a", "b", "c"]
 const version_count = 3
@@ -12,13 +12,19 @@ fn chance(edit rng: Rng, percent: Int) -> Bool { rng.below(100) < percent }
 
 fn some_name(edit rng: Rng) -> Text { names[[0, 0, 1, 1, 2][rng.below(5)]] }
 
+// No column comes up twice.
+fn some_uses(edit rng: Rng, draws: Int) -> List<Use> {
+  columns = Set.of(List.filled_by(draws, _ => some_name(edit rng))).keys()
+  columns.map(column => Use { column, is_nullable: chance(edit rng, 30) })
+}
+
 fn some_query(edit rng: Rng) -> Query {
-  columns = Set.of(List.filled_by(1 + rng.below(3), _ => some_name(edit rng))).keys()
-  nullable = chance(edit rng, 30)
-  match rng.below(3) {
-    0 => :select(columns[0], nullable)
-    1 => :insert(columns, nullable)
-    else => :update(columns, nullable)
+  filters = some_uses(edit rng, if chance(edit rng, 30) { 1 } else { 0 })
+  match rng.below(10) {
+    0..=2 => Query { verb: :select, reads: some_uses(edit rng, rng.below(2)) + filters, writes: [] }
+    3..=5 => Query { verb: :insert, reads: [], writes: some_uses(edit rng, rng.below(4)) }
+    6..=8 => Query { verb: :update, reads: filters, writes: some_uses(edit rng, 1 + rng.below(3)) }
+    else => Query { verb: :delete, reads: filters, writes: [] }
   }
 }
 
@@ -37,15 +43,23 @@ fn some_action(edit rng: Rng) -> Action {
 }
 
 fn query_text(query: Query) -> Text {
-  match query {
-    :select(name, accepts_null) => "select {marked([name], accepts_null)} from t"
-    :insert(columns, nullable) => "insert into t ({marked(columns, nullable)})"
-    :update(columns, nullable) => "update t set {marked(columns, nullable)}"
+  match query.verb {
+    :select => {
+      selected = query.reads.first_items(1)
+      "select {listed(selected)} from t{where_clause(query.reads[selected.size..])}"
+    }
+    :insert => "insert into t ({listed(query.writes)})"
+    :update => "update t set {listed(query.writes)}{where_clause(query.reads)}"
+    :delete => "delete from t{where_clause(query.reads)}"
   }
 }
 
-fn marked(columns: [Text], nullable: Bool) -> Text {
-  columns.map(name => if nullable { "{name}?" } else { name }).join(", ")
+fn where_clause(reads: [Use]) -> Text {
+  if reads.is_empty() { "" } else { " where {listed(reads)}" }
+}
+
+fn listed(uses: [Use]) -> Text {
+  uses.map(use => "{use.column}{if use.is_nullable { "?" } else { "" }}").join(", ")
 }
 
 fn action_text(action: Action) -> Text {
@@ -100,10 +114,10 @@ fn leads_back(moves: [(Int, Action)], reached: World, start: World) -> Bool {
   var world = copy reached
   for (_, action) in moves {
     world = world.after(action) else return false
-    if not world.bad_queries().is_empty() { return false }
+    if not world.faults().is_empty() { return false }
   }
 
-  world.bad_queries().is_empty() and world.is_back_at(start)
+  world.faults().is_empty() and world.is_back_at(start)
 }
 
 // Returns the columns of a starting table, and the actions that give the model the same one.
@@ -128,7 +142,7 @@ pub data Outcome {
   permits_rollback: Bool = true,
 }
 
-pub fn Outcome.is_safe(self) -> Bool { not @is_refused and @world.bad_queries().is_empty() }
+pub fn Outcome.is_safe(self) -> Bool { not @is_refused and @world.faults().is_empty() }
 
 // Each query and each step has a line of the text to itself. Outcome 0 is the start.
 pub data Sample { text: Text, outcomes: List<Outcome> }
