@@ -1,8 +1,7 @@
 // These tests run the real main on a simulated machine.
-import random
 import server/scenarios { CommandResult, run_command, write_file }
 import ./printed { check_close_up, check_overview }
-import ./samples { some_release }
+import ./samples { Dice }
 
 const app: Str = embed "../examples/app.roll"
 const careful: Str = embed "../examples/careful.roll"
@@ -117,12 +116,12 @@ test "undo blocks can keep rollback open past a dropped column" with scenarios {
 }
 
 test "what's printed for a random release, and the exit code, agree with the model" with scenarios {
-  var rng = random.new(each(100..110))
+  var dice = Dice(each(100..120))
   with_tool(() => {
     for _ in 0..100 {
-      sample = some_release(edit rng)
+      sample = dice.release()
       exit_code = if sample.outcomes.all(outcome => outcome.is_safe()) { 0 } else { 1 }
-      number = rng.below(sample.outcomes.size)
+      number = dice.below(sample.outcomes.size)
       overview = run_command("-", input: sample.text)
       close_up = run_command("--step {number} -", input: sample.text)
       for ran in [overview, close_up] {

@@ -1,7 +1,6 @@
 // Compares the checker with the model, on random releases.
-import random
 import ./parse { parse }
-import ./samples { Outcome, some_release }
+import ./samples { Dice, Outcome }
 
 // What the checker and the model have to agree on after a step.
 data Findings {
@@ -41,9 +40,9 @@ fn findings_of(outcome: Outcome) -> Findings {
 }
 
 test "the checker agrees with a database that runs the queries" {
-  var rng = random.new(each(0..20))
+  var dice = Dice(each(0..40))
   for _ in 0..500 {
-    sample = some_release(edit rng)
+    sample = dice.release()
     reviewed = Review.of(release.assemble(parse("in", sample.text)))
 
     // The text is on both sides so that a failure shows it.

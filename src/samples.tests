@@ -1,84 +1,152 @@
 // Draws random releases, each with what the model makes of it.
 import random { Rng }
-import ./model { Action, Query, Use, World }
+import ./model { Action, Query, Read, World }
+import ./model_table { Change, NewColumn, Write }
 
-const names: List<Text> = ["a", "b", "c"]
 const version_count = 3
 const step_count = 8
 
 data Step { action: Action, undo: List<Action>? }
 
-fn chance(edit rng: Rng, percent: Int) -> Bool { rng.below(100) < percent }
+// Few names are drawn, and some more often than others, so that steps and queries meet.
+pub type Dice { rng: Rng, table_names: List<Text> }
 
-fn some_name(edit rng: Rng) -> Text { names[[0, 0, 1, 1, 2][rng.below(5)]] }
-
-// No column comes up twice.
-fn some_uses(edit rng: Rng, draws: Int) -> List<Use> {
-  columns = Set.of(List.filled_by(draws, _ => some_name(edit rng))).keys()
-  columns.map(column => Use { column, is_nullable: chance(edit rng, 30) })
-}
-
-fn some_query(edit rng: Rng) -> Query {
-  filters = some_uses(edit rng, if chance(edit rng, 30) { 1 } else { 0 })
-  match rng.below(10) {
-    0..=2 => Query { verb: :select, reads: some_uses(edit rng, rng.below(2)) + filters, writes: [] }
-    3..=5 => Query { verb: :insert, reads: [], writes: some_uses(edit rng, rng.below(4)) }
-    6..=8 => Query { verb: :update, reads: filters, writes: some_uses(edit rng, 1 + rng.below(3)) }
-    else => Query { verb: :delete, reads: filters, writes: [] }
+// Half of the seeds keep to one table, where columns meet most often.
+pub fn Dice.new(seed: Int) -> Dice {
+  Dice {
+    rng: random.new(seed),
+    table_names: if seed % 2 == 0 { ["t"] } else { ["t", "t", "u", "u", "w"] },
   }
 }
 
-fn some_action(edit rng: Rng) -> Action {
-  (name, other, flag) = (some_name(edit rng), some_name(edit rng), chance(edit rng, 50))
-  match rng.below(14) {
-    0..=4 => :set_live(rng.below(version_count), flag)
-    5 | 6 => :add(name, if chance(edit rng, 80) { other } else { none }, flag)
-    7 => :drop(name)
-    8 => :rename(name, other)
-    9 => :set_required(name, flag)
-    10 => :set_default(name, flag)
-    11 => :fill(name)
+pub fn Dice.below(edit self, limit: Int) -> Int { @rng.below(limit) }
+fn Dice.chance(edit self, percent: Int) -> Bool { @below(100) < percent }
+fn Dice.column(edit self) -> Text { ["a", "a", "b", "b", "c"][@below(5)] }
+
+fn Dice.table_name(edit self) -> Text {
+  at = @below(@table_names.size)
+  @table_names[at]
+}
+
+// No column comes up twice.
+fn Dice.columns(edit self, draws: Int) -> List<Text> {
+  Set.of(List.filled_by(draws, _ => @column())).keys()
+}
+
+fn Dice.writes(edit self, draws: Int) -> List<Write> {
+  @columns(draws).map(column => Write { column, is_nullable: @chance(30) })
+}
+
+fn Dice.reads(edit self, own_table: Text, count: Int) -> List<Read> {
+  List.filled_by(count, _ => Read {
+    table_name: if @chance(40) { @table_name() } else { own_table },
+    column: @column(),
+    is_nullable: @chance(30),
+  })
+}
+
+fn Dice.query(edit self) -> Query {
+  table_name = @table_name()
+  filters = @reads(table_name, if @chance(30) { 1 } else { 0 })
+  match @below(10) {
+    0..=2 => Query { verb: :select, table_name, reads: @reads(table_name, @below(2)) + filters }
+    3..=5 => Query { verb: :insert, table_name, writes: @writes(@below(4)) }
+    6..=8 => Query { verb: :update, table_name, reads: filters, writes: @writes(1 + @below(3)) }
+    else => Query { verb: :delete, table_name, reads: filters }
+  }
+}
+
+fn Dice.new_column(edit self, name: Text, copy_percent: Int) -> NewColumn {
+  NewColumn {
+    name,
+    copy_of: if @chance(copy_percent) { @column() } else { none },
+    is_required: @chance(20),
+    has_default: @chance(50),
+  }
+}
+
+fn Dice.change(edit self) -> Change {
+  (name, other, flag) = (@column(), @column(), @chance(50))
+  match @below(9) {
+    0 | 1 => :add(@new_column(name, copy_percent: 80))
+    2 => :drop(name)
+    3 => :rename(name, other)
+    4 => :set_required(name, flag)
+    5 => :set_default(name, flag)
+    6 => :fill(name)
     else => :fill_from(name, other)
   }
 }
 
-fn query_text(query: Query) -> Text {
-  match query.verb {
-    :select => {
-      selected = query.reads.first_items(1)
-      "select {listed(selected)} from t{where_clause(query.reads[selected.size..])}"
-    }
-    :insert => "insert into t ({listed(query.writes)})"
-    :update => "update t set {listed(query.writes)}{where_clause(query.reads)}"
-    :delete => "delete from t{where_clause(query.reads)}"
+fn Dice.action(edit self) -> Action {
+  name = @table_name()
+  match @below(if @table_names.size == 1 { 28 } else { 34 }) {
+    0..=9 => :set_live(@below(version_count), @chance(50))
+    10..=27 => :alter(name, @change())
+    28..=30 =>
+      :create(name, @columns(@below(4)).map(column => @new_column(column, copy_percent: 25)))
+    31 => :drop(name)
+    else => :rename(name, @table_name())
   }
 }
 
-fn where_clause(reads: [Use]) -> Text {
-  if reads.is_empty() { "" } else { " where {listed(reads)}" }
+fn query_text(query: Query) -> Text {
+  own = query.table_name
+  reads = query.reads.map(
+    read => marked(
+      if read.table_name == own { read.column } else { "{read.table_name}.{read.column}" },
+      read.is_nullable,
+    )
+  )
+  writes = query.writes.map(write => marked(write.column, write.is_nullable)).join(", ")
+  match query.verb {
+    :select => {
+      selected = reads.first_items(1)
+      "select {selected.join(", ")} from {own}{where_clause(reads[selected.size..])}"
+    }
+    :insert => "insert into {own} ({writes})"
+    :update => "update {own} set {writes}{where_clause(reads)}"
+    :delete => "delete from {own}{where_clause(reads)}"
+  }
 }
 
-fn listed(uses: [Use]) -> Text {
-  uses.map(use => "{use.column}{if use.is_nullable { "?" } else { "" }}").join(", ")
+fn where_clause(reads: [Text]) -> Text {
+  if reads.is_empty() { "" } else { " where {reads.join(", ")}" }
 }
 
-fn action_text(action: Action) -> Text {
+fn marked(name: Text, is_nullable: Bool) -> Text {
+  if is_nullable { "{name}?" } else { name }
+}
+
+fn column_text(column: NewColumn) -> Text {
+  source = column.copy_of.map(other => " copy of {other}") else ""
+  required = if column.is_required { " required" } else { "" }
+  "{column.name}{source}{required}{if column.has_default { " default" } else { "" }}"
+}
+
+// This is how the report names an action, which leaves out a new table's columns.
+fn action_title(action: Action) -> Text {
   match action {
     :set_live(version, true) => "deploy v{version}"
     :set_live(version, false) => "retire v{version}"
-    :add(name, copy_of, has_default) => {
-      source = copy_of.map(other => " copy of {other}") else ""
-      "add column t.{name}{source}{if has_default { " default" } else { "" }}"
-    }
-    :drop(name) => "drop column t.{name}"
-    :rename(name, new_name) => "rename column t.{name} to {new_name}"
-    :set_required(name, true) => "require t.{name}"
-    :set_required(name, false) => "relax t.{name}"
-    :set_default(name, true) => "set default t.{name}"
-    :set_default(name, false) => "drop default t.{name}"
-    :fill(name) => "backfill t.{name}"
-    :fill_from(name, source) => "backfill t.{name} from {source}"
+    :create(t, _) => "create table {t}"
+    :drop(t) => "drop table {t}"
+    :rename(t, new_name) => "rename table {t} to {new_name}"
+    :alter(t, :add(column)) => "add column {t}.{column_text(column)}"
+    :alter(t, :drop(name)) => "drop column {t}.{name}"
+    :alter(t, :rename(name, new_name)) => "rename column {t}.{name} to {new_name}"
+    :alter(t, :set_required(name, true)) => "require {t}.{name}"
+    :alter(t, :set_required(name, false)) => "relax {t}.{name}"
+    :alter(t, :set_default(name, true)) => "set default {t}.{name}"
+    :alter(t, :set_default(name, false)) => "drop default {t}.{name}"
+    :alter(t, :fill(name)) => "backfill {t}.{name}"
+    :alter(t, :fill_from(name, source)) => "backfill {t}.{name} from {source}"
   }
+}
+
+fn action_text(action: Action) -> Text {
+  :create(_, columns) = action else return action_title(action)
+  "{action_title(action)} \{ {columns.map(column_text).join("; ")} }"
 }
 
 fn step_text(step: Step) -> Text {
@@ -89,12 +157,14 @@ fn step_text(step: Step) -> Text {
 fn opposite(action: Action) -> List<Action>? {
   match action {
     :set_live(version, flag) => [:set_live(version, not flag)]
-    :add(name, _, _) => [:drop(name)]
-    :drop(_) => none
-    :rename(name, new_name) => [:rename(new_name, name)]
-    :set_required(name, flag) => [:set_required(name, not flag)]
-    :set_default(name, flag) => [:set_default(name, not flag)]
-    :fill(_) | :fill_from(_, _) => []
+    :create(t, _) => [:drop(t)]
+    :rename(t, new_name) => [:rename(new_name, t)]
+    :alter(t, :add(column)) => [:alter(t, :drop(column.name))]
+    :alter(t, :rename(name, new_name)) => [:alter(t, :rename(new_name, name))]
+    :alter(t, :set_required(name, flag)) => [:alter(t, :set_required(name, not flag))]
+    :alter(t, :set_default(name, flag)) => [:alter(t, :set_default(name, not flag))]
+    :alter(_, :fill(_) | :fill_from(_, _)) => []
+    :drop(_) | :alter(_, :drop(_)) => none
   }
 }
 
@@ -120,17 +190,20 @@ fn leads_back(moves: [(Int, Action)], reached: World, start: World) -> Bool {
   world.faults().is_empty() and world.is_back_at(start)
 }
 
-// Returns the columns of a starting table, and the actions that give the model the same one.
-fn some_table(edit rng: Rng) -> (Text, List<Action>) {
-  add_a = Action.add("a", none, false)
-  require_a: List<Action> = [add_a, :fill("a"), :set_required("a", true)]
-  copy_a: List<Action> = [:add("b", "a", false), :fill_from("b", "a")]
-  match rng.below(4) {
-    0 => ("a; b default filled", [add_a, :add("b", none, true)])
+// Returns a starting table, and the actions that give the model the same one.
+fn Dice.starting_table(edit self, name: Text) -> (Text, List<Action>) {
+  add_a = Change.add(NewColumn { name: "a" })
+  require_a: List<Change> = [add_a, :fill("a"), :set_required("a", true)]
+  copy_a: List<Change> = [:add(NewColumn { name: "b", copy_of: "a" }), :fill_from("b", "a")]
+  (columns, changes): (Text, List<Change>) = match @below(4) {
+    0 => ("a; b default filled", [add_a, :add(NewColumn { name: "b", has_default: true })])
     1 => ("a required", require_a)
     2 => ("a; b copy of a synced", [add_a] + copy_a)
     else => ("a required; b copy of a synced filled", require_a + copy_a)
   }
+
+  setup = [Action.create(name, [])] + changes.map(change => Action.alter(name, change))
+  ("table {name} \{ {columns} }\n", setup)
 }
 
 // What's true after a step, or at the start.
@@ -147,31 +220,35 @@ pub fn Outcome.is_safe(self) -> Bool { not @is_refused and @world.faults().is_em
 // Each query and each step has a line of the text to itself. Outcome 0 is the start.
 pub data Sample { text: Text, outcomes: List<Outcome> }
 
-pub fn some_release(edit rng: Rng) -> Sample {
-  queries =
-    List.filled_by(version_count, _ => List.filled_by(rng.below(3), _ => some_query(edit rng)))
-  (columns, setup) = some_table(edit rng)
-  var text = "table t \{ {columns} }\n", start = World(queries)
-  for action in setup + [:set_live(0, true)] { start = start.after(action) else panic("bad setup") }
+pub fn Dice.release(edit self) -> Sample {
+  queries = List.filled_by(version_count, _ => List.filled_by(@below(3), _ => @query()))
+  var text = "", start = World(queries)
+  for name in Set.of(@table_names).keys().first_items(2) {
+    (declaration, setup) = @starting_table(name)
+    text += declaration
+    for action in setup { start = start.after(action) else panic("bad setup") }
+  }
+
+  start = start.after(:set_live(0, true)) else panic("bad setup")
   for version, list in queries {
     entries = List.filled_by(list.size, number => "q{number}: {query_text(list[number])}\n")
     text += "version v{version} \{\n{entries.join("")}}\n"
   }
 
-  (steps, outcomes) = some_steps(edit rng, start)
+  (steps, outcomes) = @steps(start)
   Sample { text: "{text}plan from v0 \{\n{steps}}", outcomes }
 }
 
-fn some_steps(edit rng: Rng, start: World) -> (Text, List<Outcome>) {
+fn Dice.steps(edit self, start: World) -> (Text, List<Outcome>) {
   var world = copy start, text = "", taken = List<(Int, Step)>()
   var outcomes: List<Outcome> = [Outcome { action: "start", world: start }]
   while outcomes.size <= step_count {
-    var step = Step { action: some_action(edit rng), undo: none }
+    var step = Step { action: @action(), undo: none }
     next = world.after(step.action)
-    if next is none and chance(edit rng, 85) { continue }
-    if chance(edit rng, 25) {
-      step.undo = (opposite(step.action) else []).first_items(rng.below(3))
-        + List.filled_by(rng.below(2), _ => some_action(edit rng))
+    if next is none and @chance(85) { continue }
+    if @chance(25) {
+      step.undo = (opposite(step.action) else []).first_items(@below(3))
+        + List.filled_by(@below(2), _ => @action())
     }
 
     text += step_text(step)
@@ -182,10 +259,10 @@ fn some_steps(edit rng: Rng, start: World) -> (Text, List<Outcome>) {
 
     way = way_back(taken)
     outcomes.push(Outcome {
-      action: action_text(step.action),
+      action: action_title(step.action),
       is_refused: next is none,
       world,
-      moves_back: (way else []).map(((number, action)) => (number, action_text(action))),
+      moves_back: (way else []).map(((number, action)) => (number, action_title(action))),
       permits_rollback: way is some(moves) and leads_back(moves, world, start),
     })
   }

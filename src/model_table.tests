@@ -1,0 +1,163 @@
+// One table of the model, with every row that it could hold by now.
+
+pub data NewColumn {
+  name: Text,
+  copy_of: Text? = none,
+  is_required: Bool = false,
+  has_default: Bool = false,
+}
+
+pub type Change =
+  | add(NewColumn)
+  | drop(column: Text)
+  | rename(column: Text, new_name: Text)
+  | set_required(column: Text, Bool)
+  | set_default(column: Text, Bool)
+  | fill(column: Text)
+  | fill_from(column: Text, source: Text)
+
+pub data Write { column: Text, is_nullable: Bool }
+
+// `latest` is what a reader ought to find: the last value written to any copy of this data.
+pub data Cell { value: Int?, latest: Int? }
+pub type Row = List<Cell>
+
+// No two columns of a release have the same serial number. Copies hold the same fact.
+pub data Column { name: Text, serial: Int, fact: Int, is_required: Bool, has_default: Bool }
+pub data Table { columns: List<Column>, rows: Set<Row> }
+
+const first_value = 1
+const second_value = 2
+const default_value = 3
+const backfill_value = 4
+const not_copied = 5  // A new copy is never right by luck.
+
+// A new table gets one good row, since it's taken to have rows from then on.
+pub fn Table.created(declared: [NewColumn], first_serial: Int) -> Table? {
+  var made = Table { columns: [], rows: Set() }
+  for index, column in declared { made = try made.with_column(column, first_serial + index) }
+  made.rows.add(made.columns.map(_ => Cell { value: first_value, latest: first_value }))
+  made
+}
+
+// Returns none if the change can't be made. `serial` is for the column that it may add.
+pub fn Table.after(self, change: Change, serial: Int) -> Table? {
+  var next = copy self
+  match change {
+    :add(column) => {
+      next = try @with_column(column, serial)
+      if column.is_required and not next.is_complete(@columns.size) { return none }
+    }
+    :drop(name) => {
+      at = try @find(name)
+      others = @group(at).filter(other => other != at)
+      if not @is_stale(at) and others.size > 0 and others.all(other => @is_stale(other)) {
+        return none
+      }
+
+      _ = next.columns.remove(at)
+      next.rows = @changed_rows(row => { _ = row.remove(at) })
+    }
+    :rename(name, new_name) => {
+      if @find(new_name) is not none { return none }
+      next.columns[try @find(name)].name = new_name
+    }
+    :set_required(name, is_required) => {
+      at = try @find(name)
+      if @columns[at].is_required == is_required { return none }
+      if is_required and not @is_complete(at) { return none }
+      next.columns[at].is_required = is_required
+    }
+    :set_default(name, has_default) => {
+      at = try @find(name)
+      if @columns[at].has_default == has_default { return none }
+      next.columns[at].has_default = has_default
+    }
+    :fill(name) => {
+      at = try @find(name)
+      if @is_stale(at) { return none }
+      next.rows = @changed_rows(row => if row[at].value is none {
+        row = @written(row, [name], backfill_value)
+      })
+    }
+    :fill_from(name, source) => {
+      (at, from) = (try @find(name), try @find(source))
+      if at == from or not @group(at).has(from) or @is_stale(from) { return none }
+      next.rows = @changed_rows(row => row[at] = row[from])
+      if next.rows.any(row => @violates(row)) { return none }
+    }
+  }
+
+  next
+}
+
+fn Table.with_column(self, column: NewColumn, serial: Int) -> Table? {
+  NewColumn { name, copy_of, is_required, has_default } = column
+  if @find(name) is not none { return none }
+  fact = if copy_of is some(source) { @columns[try @find(source)].fact } else { serial }
+  value: Int? = if has_default { default_value } else { none }
+  cell = Cell { value, latest: if copy_of is none { value } else { not_copied } }
+  Table {
+    columns: @columns + [Column { name, serial, fact, is_required, has_default }],
+    rows: @changed_rows(row => row.push(cell)),
+  }
+}
+
+// Returns all that these writes may make of these rows.
+pub fn Table.variants(self, rows: [Row], writes: [Write]) -> List<Row> {
+  names = writes.map(write => write.column)
+  var made = List<Row>()
+  for row in rows {
+    for value in [first_value, second_value] {
+      changed = @written(row, names, value)
+      made.push(changed)
+      for write in writes {
+        if write.is_nullable and @find(write.column) is some(at) {
+          var with_null = copy changed
+          with_null[at] = Cell { value: none, latest: none }
+          made.push(with_null)
+        }
+      }
+    }
+  }
+
+  made
+}
+
+pub fn Table.default_row(self) -> Row {
+  values: List<Int?> =
+    @columns.map(column => if column.has_default { some(default_value) } else { none })
+  List.filled_by(values.size, at => Cell { value: values[at], latest: values[@group(at)[0]] })
+}
+
+fn Table.written(self, row: Row, names: [Text], value: Int) -> Row {
+  var changed = copy row
+  for at, column in @columns {
+    if not names.has(column.name) { continue }
+    changed[at].value = value
+    for other in @group(at) { changed[other].latest = value }
+  }
+
+  changed
+}
+
+fn Table.changed_rows(self, change: fn(edit Row)) -> Set<Row> {
+  var rows = @rows.keys()
+  for edit row in rows { change(edit row) }
+  Set.of(rows)
+}
+
+pub fn Table.violates(self, row: Row) -> Bool {
+  @positions().any(at => @columns[at].is_required and row[at].value is none)
+}
+
+fn Table.positions(self) -> List<Int> { List.filled_by(@columns.size, at => at) }
+pub fn Table.find(self, name: Str) -> Int? { @columns.find_where(column => column.name == name) }
+
+fn Table.group(self, at: Int) -> List<Int> {
+  @positions().filter(other => @columns[other].fact == @columns[at].fact)
+}
+
+pub fn Table.has_null(self, at: Int) -> Bool { @rows.any(row => row[at].value is none) }
+pub fn Table.is_stale(self, at: Int) -> Bool { @rows.any(row => row[at].value != row[at].latest) }
+fn Table.is_complete(self, at: Int) -> Bool { not @has_null(at) and not @is_stale(at) }
