@@ -13,14 +13,34 @@ pub type Action =
   | rename(table_name: Text, new_name: Text)
   | alter(table_name: Text, Change)
 
+// A version's queries, by the numbers in their names.
+pub type Version = Map<Int, Query>
+
+pub data StartingColumn { column: NewColumn, is_filled: Bool, is_synced: Bool }
+
 pub type World {
-  versions: List<List<Query>>,
+  versions: List<Version>,
   live: Set<Int> = Set(),
   tables: Map<Text, Table> = Map(),
   next_serial: Int = 0,
 }
 
-pub fn World.new(versions: [List<Query>]) -> World { World { versions } }
+pub fn World.new(versions: [Version]) -> World { World { versions } }
+
+// Adds a table that has a bad row for each thing that its columns don't promise.
+pub fn World.adopt(edit self, name: Text, columns: [StartingColumn]) {
+  var found = Table.created(columns.map(declared => declared.column), @next_serial) else {
+    panic("a starting table has to make sense")
+  }
+
+  for at, declared in columns {
+    if not declared.column.is_required and not declared.is_filled { found.plant_null(at) }
+    if declared.column.copy_of is not none and not declared.is_synced { found.plant_stale(at) }
+  }
+
+  @tables[name] = found
+  @next_serial += columns.size
+}
 
 // Returns none if the action can't be taken.
 pub fn World.after(self, action: Action) -> World? {
@@ -149,7 +169,7 @@ pub fn World.is_back_at(self, start: World) -> Bool {
 }
 
 fn World.run_queries(edit self) {
-  queries = @live.keys().flat_map(version => @versions[version])
+  queries = @live.keys().flat_map(version => @versions[version].values())
   runnable = queries.filter(query => @missing(query).is_empty())
   for table_name in @tables.keys() {
     edit target = @tables[table_name]

@@ -36,8 +36,25 @@ const not_copied = 5  // A new copy is never right by luck.
 pub fn Table.created(declared: [NewColumn], first_serial: Int) -> Table? {
   var made = Table { columns: [], rows: Set() }
   for index, column in declared { made = try made.with_column(column, first_serial + index) }
-  made.rows.add(made.columns.map(_ => Cell { value: first_value, latest: first_value }))
+  made.rows.add(made.good_row())
   made
+}
+
+// Adds a row that's null in this column, as a starting table may have.
+pub fn Table.plant_null(edit self, at: Int) { @plant(at, Cell { value: none, latest: none }) }
+
+pub fn Table.plant_stale(edit self, at: Int) {
+  @plant(at, Cell { value: second_value, latest: first_value })
+}
+
+fn Table.plant(edit self, at: Int, cell: Cell) {
+  var row = @good_row()
+  row[at] = cell
+  @rows.add(row)
+}
+
+fn Table.good_row(self) -> Row {
+  @columns.map(_ => Cell { value: first_value, latest: first_value })
 }
 
 // Returns none if the change can't be made. `serial` is for the column that it may add.

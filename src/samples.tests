@@ -1,6 +1,6 @@
 // Draws random releases, each with what the model makes of it.
 import random { Rng }
-import ./model { Action, Query, Read, World }
+import ./model { Action, Query, Read, StartingColumn, Version, World }
 import ./model_table { Change, NewColumn, Write }
 
 const version_count = 3
@@ -190,20 +190,45 @@ fn leads_back(moves: [(Int, Action)], reached: World, start: World) -> Bool {
   world.faults().is_empty() and world.is_back_at(start)
 }
 
-// Returns a starting table, and the actions that give the model the same one.
-fn Dice.starting_table(edit self, name: Text) -> (Text, List<Action>) {
-  add_a = Change.add(NewColumn { name: "a" })
-  require_a: List<Change> = [add_a, :fill("a"), :set_required("a", true)]
-  copy_a: List<Change> = [:add(NewColumn { name: "b", copy_of: "a" }), :fill_from("b", "a")]
-  (columns, changes): (Text, List<Change>) = match @below(4) {
-    0 => ("a; b default filled", [add_a, :add(NewColumn { name: "b", has_default: true })])
-    1 => ("a required", require_a)
-    2 => ("a; b copy of a synced", [add_a] + copy_a)
-    else => ("a required; b copy of a synced filled", require_a + copy_a)
+fn Dice.starting_columns(edit self) -> List<StartingColumn> {
+  var columns = List<StartingColumn>()
+  for at, name in ["a", "b", "c"].first_items([1, 2, 2, 3][@below(4)]) {
+    copy_of: Text? = if at > 0 and @chance(60) { columns[@below(at)].column.name } else { none }
+    columns.push(StartingColumn {
+      column: NewColumn { name, copy_of, is_required: @chance(35), has_default: @chance(25) },
+      is_filled: @chance(50),
+      is_synced: copy_of is not none and @chance(75),
+    })
   }
 
-  setup = [Action.create(name, [])] + changes.map(change => Action.alter(name, change))
-  ("table {name} \{ {columns} }\n", setup)
+  columns
+}
+
+fn starting_column_text(declared: StartingColumn) -> Text {
+  filled = if declared.is_filled { " filled" } else { "" }
+  "{column_text(declared.column)}{filled}{if declared.is_synced { " synced" } else { "" }}"
+}
+
+// Returns the next version's declaration, and all of its queries.
+fn Dice.version(edit self, earlier: [Version]) -> (Text, Version) {
+  var text = "version v{earlier.size}", queries: Version = Map()
+  if not earlier.is_empty() and @chance(50) {
+    base = @below(earlier.size)
+    text += " extends v{base}"
+    queries = earlier[base]
+  }
+
+  text += " \{\n"
+  for number in 0..3 {
+    if @chance(35) {
+      queries[number] = @query()
+      text += "q{number}: {query_text(queries[number])}\n"
+    } else if @chance(30) and queries.swap_remove(number) is not none {
+      text += "remove q{number}\n"
+    }
+  }
+
+  ("{text}}\n", queries)
 }
 
 // What's true after a step, or at the start.
@@ -220,52 +245,90 @@ pub fn Outcome.is_safe(self) -> Bool { not @is_refused and @world.faults().is_em
 // Each query and each step has a line of the text to itself. Outcome 0 is the start.
 pub data Sample { text: Text, outcomes: List<Outcome> }
 
+// Left to chance, hardly any plan would be safe. So half are careful, and avoid most mistakes.
 pub fn Dice.release(edit self) -> Sample {
-  queries = List.filled_by(version_count, _ => List.filled_by(@below(3), _ => @query()))
-  var text = "", start = World(queries)
-  for name in Set.of(@table_names).keys().first_items(2) {
-    (declaration, setup) = @starting_table(name)
-    text += declaration
-    for action in setup { start = start.after(action) else panic("bad setup") }
-  }
+  is_careful = @chance(50)
+  loop {
+    var (declarations, start) = @tables_and_versions()
+    live = [0, 1, 2].first_items([1, 1, 1, 2, 2, 3][@below(6)])
+    for version in live {
+      start = start.after(:set_live(version, true)) else panic("it's live")
+    }
 
-  start = start.after(:set_live(0, true)) else panic("bad setup")
-  for version, list in queries {
-    entries = List.filled_by(list.size, number => "q{number}: {query_text(list[number])}\n")
-    text += "version v{version} \{\n{entries.join("")}}\n"
-  }
+    if is_careful and not start.faults().is_empty() { continue }
 
-  (steps, outcomes) = @steps(start)
-  Sample { text: "{text}plan from v0 \{\n{steps}}", outcomes }
+    (steps, outcomes) = @steps(start, is_careful)
+    from = live.reversed().map(version => "v{version}").join(", ")
+    declarations.push("plan from {from} \{\n{steps}}\n")
+    @rng.shuffle(edit declarations)
+    return Sample { text: declarations.join(""), outcomes }
+  }
 }
 
-fn Dice.steps(edit self, start: World) -> (Text, List<Outcome>) {
-  var world = copy start, text = "", taken = List<(Int, Step)>()
+fn Dice.tables_and_versions(edit self) -> (List<Text>, World) {
+  var declarations = List<Text>(), versions = List<Version>()
+  for _ in 0..version_count {
+    (text, queries) = @version(versions)
+    declarations.push(text)
+    versions.push(queries)
+  }
+
+  var world = World(versions)
+  for name in Set.of(@table_names).keys().first_items(2) {
+    columns = @starting_columns()
+    declarations.push("table {name} \{ {columns.map(starting_column_text).join("; ")} }\n")
+    world.adopt(name, columns)
+  }
+
+  (declarations, world)
+}
+
+fn Dice.steps(edit self, start: World, is_careful: Bool) -> (Text, List<Outcome>) {
+  var text = "", taken = List<(Int, Step)>()
   var outcomes: List<Outcome> = [Outcome { action: "start", world: start }]
   while outcomes.size <= step_count {
-    var step = Step { action: @action(), undo: none }
-    next = world.after(step.action)
+    before = outcomes[outcomes.size - 1]
+    step = @step()
+    next = before.world.after(step.action)
     if next is none and @chance(85) { continue }
-    if @chance(25) {
-      step.undo = (opposite(step.action) else []).first_items(@below(3))
-        + List.filled_by(@below(2), _ => @action())
-    }
 
-    text += step_text(step)
-    if next is some(changed) {
-      world = changed
-      taken.push((outcomes.size, step))
-    }
-
-    way = way_back(taken)
-    outcomes.push(Outcome {
+    to_undo: List<(Int, Step)> = if next is none { taken } else { taken + [(outcomes.size, step)] }
+    way = way_back(to_undo)
+    world = next else before.world
+    outcome = Outcome {
       action: action_title(step.action),
       is_refused: next is none,
       world,
       moves_back: (way else []).map(((number, action)) => (number, action_title(action))),
       permits_rollback: way is some(moves) and leads_back(moves, world, start),
-    })
+    }
+
+    loses_rollback = before.permits_rollback and not outcome.permits_rollback
+    if is_careful and not outcome.is_safe() and @chance(95) { continue }
+    if is_careful and loses_rollback and @chance(60) { continue }
+
+    text += step_text(step)
+    taken = to_undo
+    outcomes.push(outcome)
   }
 
   (text, outcomes)
+}
+
+// An undo block has the usual reversal, or another action, or both, or neither.
+fn Dice.step(edit self) -> Step {
+  action = @action()
+  if @chance(75) { return Step { action, undo: none } }
+  usual = opposite(action) else []
+  Step { action, undo: usual.first_items(@below(3)) + List.filled_by(@below(2), _ => @action()) }
+}
+
+test "the releases have a fair share of each verdict" {
+  var dice = Dice(each(0, 1))
+  plans = List.filled_by(500, _ => dice.release().outcomes)
+  steps = plans.flat_map(outcomes => copy outcomes[1..])
+  expect 100 <= plans.count(outcomes => outcomes.all(outcome => outcome.is_safe())) <= 400
+  expect 800 <= steps.count(step => step.permits_rollback) <= 3200
+  expect steps.count(step => step.is_refused) >= 400
+  expect steps.count(step => step.world.column_states().any(column => column.is_stale)) >= 400
 }
