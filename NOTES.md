@@ -29,7 +29,8 @@
 - Dropping the only current copy is refused while a stale one remains.
 - A column can be added as required only if it has a default and isn't a copy. A table is taken to
   have rows from the step after it's created.
-- A query that the database would reject is reported, and writes nothing.
+- A query that the database may reject is reported. It writes nothing if every call is rejected. One
+  that may write null to a required column still writes on its other calls, and can spoil a copy.
 - A query that writes several copies is taken to give them the same value, and copies that both have
   a default to have the same one. If an insert names no copy, the oldest copy's value is the right one.
 - Having no live version is allowed, as in a maintenance window.

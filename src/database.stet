@@ -1,9 +1,9 @@
 // One stage of a release: the tables, and the versions that may be using them.
 import ./definitions {
-  accounts_for, accounts_for_writers, alteration_of, is_valid, only_spoils, remembers, runs,
-  table_name_after,
+  accounts_for, accounts_for_writers, alteration_of, is_valid, may_run, only_spoils, remembers,
+  runs, table_name_after,
 }
-import ./faults { Fault, faults_of, rejections }
+import ./faults { Fault, faults_of, may_go_through }
 import ./syntax { Action, Location, Query, TableDeclaration }
 import ./tables { Table }
 import ./versions { Versions }
@@ -152,13 +152,11 @@ fn expose_to_writers(edit schema: Map<Text, Table>, live: Versions) {
   }
 }
 
-// A query that the database rejects writes nothing.
+// A query that the database always rejects writes nothing.
 fn expose_to(edit schema: Map<Text, Table>, query: Query) {
   claim only_spoils(old schema, schema)
-  claim if runs(query, old schema) { accounts_for(schema[query.table_name], query) }
+  claim if may_run(query, old schema) { accounts_for(schema[query.table_name], query) }
 
   is_writer = query.verb == :insert or not query.writes.is_empty()
-  if is_writer and rejections(query, schema).is_empty() {
-    schema[query.table_name].expose_to(query)
-  }
+  if is_writer and may_go_through(query, schema) { schema[query.table_name].expose_to(query) }
 }

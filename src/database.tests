@@ -46,7 +46,7 @@ test "the faults of every live version are found" {
   expect database.faults().map(found => found.query) == ["old/show", "new/show"]
 }
 
-test "an insert that's rejected spoils nothing" {
+test "an insert that's always rejected spoils nothing" {
   var database = with_new_copy()
   database.run(["deploy new"])
   expect database.faults().map(found => found.query) == ["new/add", "new/show"]

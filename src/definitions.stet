@@ -8,10 +8,15 @@ pub spec fn sets(query: Query, name: Text) -> Bool {
   any write in query.writes { write.column == name }
 }
 
-// The query may set the column to null, or insert a row that has no value for it.
+// The query inserts a row that has no value for the column.
+pub spec fn omits(query: Query, name: Text, column: Column) -> Bool {
+  query.verb == :insert and not column.has_default and not sets(query, name)
+}
+
+// The query may try to store a null in the column.
 pub spec fn leaves_null(query: Query, name: Text, column: Column) -> Bool {
   (any write in query.writes { write.column == name and write.may_be_null })
-    or (query.verb == :insert and not column.has_default and not sets(query, name))
+    or omits(query, name, column)
 }
 
 // The query writes another copy of the column's data, and not this one. Or it inserts a row without
@@ -35,10 +40,11 @@ pub spec fn is_oldest(column: Column, columns: Map<Text, Column>) -> Bool {
   every _, other in columns { other.origin != column.origin or column.id <= other.id }
 }
 
-// The table counts no column as filled, or as current, that the query doesn't keep so.
+// The table counts no column as filled, or as current, that the query doesn't keep so. The
+// database itself keeps a required column filled.
 pub spec fn accounts_for(target: Table, query: Query) -> Bool {
   every name, column in target.columns {
-    (target.nulls.has(name) or not leaves_null(query, name, column))
+    (target.nulls.has(name) or column.is_required or not leaves_null(query, name, column))
       and (target.stale.has(name) or not leaves_stale(query, name, column, target.columns))
   }
 }
@@ -50,14 +56,24 @@ pub spec fn meets_requirements(query: Query, columns: Map<Text, Column>) -> Bool
   }
 }
 
-// The database accepts the query: all that it names exists, and it breaks no constraint.
-pub spec fn runs(query: Query, schema: Map<Text, Table>) -> Bool {
+pub spec fn names_exist(query: Query, schema: Map<Text, Table>) -> Bool {
   schema.get(query.table_name) is some(target)
     and (every write in query.writes { target.columns.has(write.column) })
-    and meets_requirements(query, target.columns)
     and every read in query.reads {
       schema.get(read.name.table_name) is some(source) and source.columns.has(read.name.column)
     }
+}
+
+// The database accepts every call of the query.
+pub spec fn runs(query: Query, schema: Map<Text, Table>) -> Bool {
+  names_exist(query, schema) and meets_requirements(query, schema[query.table_name].columns)
+}
+
+// The database accepts at least those calls of the query that write no null.
+pub spec fn may_run(query: Query, schema: Map<Text, Table>) -> Bool {
+  names_exist(query, schema) and every name, column in schema[query.table_name].columns {
+    not (column.is_required and omits(query, name, column))
+  }
 }
 
 // The query reads no stale copy, and no null that it doesn't expect.
@@ -77,7 +93,7 @@ pub spec fn is_valid(query: Query, schema: Map<Text, Table>) -> Bool {
 pub spec fn accounts_for_writers(schema: Map<Text, Table>, live: Versions) -> Bool {
   every _, version in live {
     every query in version.queries {
-      if runs(query, schema) { accounts_for(schema[query.table_name], query) }
+      if may_run(query, schema) { accounts_for(schema[query.table_name], query) }
     }
   }
 }

@@ -1,7 +1,7 @@
 // Checks one query against the tables as they stand.
-import ./definitions { is_valid, meets_requirements, reads_good_data, runs }
+import ./definitions { is_valid, may_run, meets_requirements, reads_good_data, runs }
 import ./syntax { ColumnName, Query }
-import ./tables { Cause, Table, may_leave_null }
+import ./tables { Cause, Table, is_omitted, may_leave_null }
 
 pub type Fault =
   | no_table(table_name: Text)
@@ -16,8 +16,8 @@ pub fn faults_of(query: Query, schema: Map<Text, Table>) -> List<Fault> {
   rejections(query, schema) + wrong_answers(query, schema)
 }
 
-// Returns the reasons why the database would refuse to run the query.
-pub fn rejections(query: Query, schema: Map<Text, Table>) -> List<Fault> {
+// Returns the reasons why the database may refuse to run the query.
+fn rejections(query: Query, schema: Map<Text, Table>) -> List<Fault> {
   claim result.is_empty() == runs(query, schema)
 
   table_name = query.table_name
@@ -27,6 +27,18 @@ pub fn rejections(query: Query, schema: Map<Text, Table>) -> List<Fault> {
   unreadable.map(read => Fault.no_column(read.name))
     + unwritable.map(write => Fault.no_column(ColumnName { table_name, column: write.column }))
     + unmet_requirements(query, target)
+}
+
+// A query that may write null to a required column is rejected only on the calls that do.
+pub fn may_go_through(query: Query, schema: Map<Text, Table>) -> Bool {
+  claim result == may_run(query, schema)
+
+  target = schema.get(query.table_name) else return false
+  query.reads.all(read => has_column(schema, read.name))
+    and query.writes.all(write => target.columns.has(write.column))
+    and target.columns.all(
+      (name, column) => not (column.is_required and is_omitted(query, name, column))
+    )
 }
 
 fn has_column(schema: Map<Text, Table>, name: ColumnName) -> Bool {

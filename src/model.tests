@@ -177,8 +177,10 @@ fn World.run_queries(edit self) {
       before = target.rows.size
       for query in runnable {
         if query.table_name != table_name { continue }
-        made = rows_made_by(query, target)
-        if not made.any(row => target.violates(row)) { target.rows.extend(made) }
+
+        // A constraint rejects one call of a query, and lets the next one through.
+        accepted = rows_made_by(query, target).filter(row => not target.violates(row))
+        target.rows.extend(accepted)
       }
 
       if target.rows.size == before { break }

@@ -7,6 +7,7 @@ const app = `
   version both extends old { add: insert into t (a, b) }
   version reader extends both { show: select b from t }
   version new extends reader { add: insert into t (b) }
+  version careless extends both { clear: update t set b? }
   `
 
 // These seven steps move every read to t.b, while t.a is still written.
@@ -42,6 +43,15 @@ test "rolling back doesn't undo what the newer version wrote" {
   expect outcome("{expand}; relax t.a undo \{}; deploy new")
     == "undoing step 6 by 'deploy both', both/show reads t.a, which may be stale "
       + "(new/add doesn't keep it synced)"
+}
+
+test "a writer that's rejected only when it writes null still spoils the way back" {
+  expect outcome(
+    "add column t.b copy of a; deploy both; retire old; backfill t.b from a; "
+      + "require t.b; deploy careless"
+  )
+    == "undoing step 6 by 'retire careless', both/show reads t.a, which may be stale "
+      + "(careless/clear doesn't keep it synced)"
 }
 
 test "an undo block can repair the data, once the writer that spoils it is gone" {

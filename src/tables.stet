@@ -1,5 +1,5 @@
 // What's known about one table: which columns exist, which may have nulls, and which may be stale.
-import ./definitions { accounts_for, leaves_null, leaves_stale, meets_requirements, remembers }
+import ./definitions { accounts_for, leaves_null, leaves_stale, omits, remembers }
 import ./syntax { Alteration, ColumnDeclaration, Query }
 
 // Ids count up as columns are added, and survive a rename. `origin` is the id of the column that
@@ -112,7 +112,6 @@ pub fn Table.alter(edit self, alteration: Alteration) {
 
 // Records what a query of this table may do to its rows.
 pub fn Table.expose_to(edit self, query: Query) {
-  proved require meets_requirements(query, @columns)
   claim identical(@columns, old @columns) and @id == old @id
   claim accounts_for(self, query)
 
@@ -120,7 +119,9 @@ pub fn Table.expose_to(edit self, query: Query) {
   claim every name: Text {
     @nulls.has(name)
       == ((old @nulls).has(name)
-        or (@columns.get(name) is some(column) and leaves_null(query, name, column)))
+        or (@columns.get(name) is some(column)
+          and not column.is_required
+          and leaves_null(query, name, column)))
   }
 
   claim every name: Text {
@@ -130,7 +131,7 @@ pub fn Table.expose_to(edit self, query: Query) {
   }
 
   for name, column in @columns {
-    if may_leave_null(query, name, column) and not @nulls.has(name) {
+    if not column.is_required and may_leave_null(query, name, column) and not @nulls.has(name) {
       @nulls[name] = :writer(query.name)
     }
 
@@ -143,7 +144,13 @@ pub fn Table.expose_to(edit self, query: Query) {
 pub fn may_leave_null(query: Query, name: Text, column: Column) -> Bool {
   claim result == leaves_null(query, name, column)
 
-  if query.writes.any(write => write.may_be_null and write.column == name) { return true }
+  query.writes.any(write => write.may_be_null and write.column == name)
+    or is_omitted(query, name, column)
+}
+
+pub fn is_omitted(query: Query, name: Text, column: Column) -> Bool {
+  claim result == omits(query, name, column)
+
   query.verb == :insert and not column.has_default and not query.writes_to(name)
 }
 

@@ -71,13 +71,7 @@ test "a renamed column keeps its state and its copies" {
 // Returns the columns that the query may leave null, and those that it may leave stale.
 fn spoiled(columns: Str, query: Str) -> (Text, Text) {
   var t = table_of(columns)
-  written = query_of(query)
-  if not t.columns.any(
-    (name, column) => column.is_required and may_leave_null(written, name, column)
-  ) {
-    t.expose_to(written)
-  }
-
+  t.expose_to(query_of(query))
   (blamed_on_writer(t.nulls), blamed_on_writer(t.stale))
 }
 
