@@ -36,6 +36,8 @@
 - Having no live version is allowed, as in a maintenance window.
 - A rollback may begin in a broken stage, but not pass through one or end in one. With `undo` blocks
   it may leave new tables and columns, and changed constraints and defaults, in place.
+- A starting column that was stale may still be stale after a rollback. But if it was dropped and
+  added again, its data counts as lost, unless one of its copies is current.
 - The last step that permits rollback is the one before the first that doesn't. Later steps that
   permit it again are listed apart.
 - Names are ASCII letters, digits and `_`, and case matters. A version's may also have `.` and `-`.

@@ -134,13 +134,20 @@ pub spec fn inherits(was: Table, source: Text, now: Table, heir: Text) -> Bool {
     and (now.stale.has(heir) or not was.stale.has(source))
 }
 
-// The column still holds its own data, and not just its name. It's current, if it was before.
+// The column still holds its own data, and not just its name. It's current, if it was before. If
+// it's stale, it's the very same column, unless a copy has all that it could hold.
 pub spec fn holds_data_of(now: Table, was: Table, name: Text) -> Bool {
   now.id == was.id
     and was.columns.get(name) is some(before)
     and now.columns.get(name) is some(after)
     and after.origin == before.origin
-    and if now.stale.has(name) { was.stale.has(name) }
+    and if now.stale.has(name) {
+      was.stale.has(name) and (after.id == before.id or has_current_copy(now, after))
+    }
+}
+
+pub spec fn has_current_copy(owner: Table, column: Column) -> Bool {
+  any name, other in owner.columns { other.origin == column.origin and not owner.stale.has(name) }
 }
 
 pub spec fn restores(end: Map<Text, Table>, start: Map<Text, Table>) -> Bool {

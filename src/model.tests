@@ -159,7 +159,13 @@ pub fn World.is_back_at(self, start: World) -> Bool {
     now = @tables.get(table_name) else return false
     for was, column in then.columns {
       at = now.find(column.name) else return false
-      if now.columns[at].fact != column.fact or (now.is_stale(at) and not then.is_stale(was)) {
+      if now.columns[at].fact != column.fact { return false }
+      if not now.is_stale(at) { continue }
+
+      // Where every copy is stale, each may hold values that no other has.
+      is_replaced = now.columns[at].serial != column.serial
+      if not then.is_stale(was)
+          or (is_replaced and now.group(at).all(other => now.is_stale(other))) {
         return false
       }
     }

@@ -171,7 +171,7 @@ pub fn Table.violates(self, row: Row) -> Bool {
 fn Table.positions(self) -> List<Int> { List.filled_by(@columns.size, at => at) }
 pub fn Table.find(self, name: Str) -> Int? { @columns.find_where(column => column.name == name) }
 
-fn Table.group(self, at: Int) -> List<Int> {
+pub fn Table.group(self, at: Int) -> List<Int> {
   @positions().filter(other => @columns[other].fact == @columns[at].fact)
 }
 

@@ -136,5 +136,13 @@ fn survives(name: Text, was: Table, now: Table) -> Bool {
 
   column = now.columns.get(name) else return false
   if now.id != was.id or column.origin != was.columns[name].origin { return false }
-  was.stale.has(name) or not now.stale.has(name)
+  if not now.stale.has(name) { return true }
+
+  // A stale column that was dropped and added again is empty, and may have had the only good value
+  // of some row.
+  was.stale.has(name)
+    and (column.id == was.columns[name].id
+      or now.columns.any(
+        (other_name, other) => other.origin == column.origin and not now.stale.has(other_name)
+      ))
 }

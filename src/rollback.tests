@@ -3,6 +3,8 @@ import ./wording
 
 const app = `
   table t { a required; spare }
+  table split { a; b copy of a }
+  version b_only { set: update split set b }
   version old { add: insert into t (a); show: select a from t }
   version both extends old { add: insert into t (a, b) }
   version reader extends both { show: select b from t }
@@ -74,6 +76,15 @@ test "a dropped column comes back only from a copy" {
     drop column t.a undo { add column t.a copy of b }
     `
   expect outcome("{expand}; {contract}") == "yes"
+}
+
+test "a stale column can be replaced by an empty one only if a copy has its data" {
+  expect outcome(`drop column split.b undo { add column split.b copy of a }`) == "yes"
+
+  // The old rows' values are only in split.a, and the new ones' only in split.b.
+  expect outcome(`drop column split.a undo { add column split.a copy of b }`, from: "b_only")
+    == "it doesn't bring back the data of split.a"
+  expect outcome("rename column split.a to c", from: "b_only") == "yes"
 }
 
 test "a rollback may leave a broken stage, but not pass through one or end in one" {

@@ -315,12 +315,30 @@ fn Dice.steps(edit self, start: World, is_careful: Bool) -> (Text, List<Outcome>
   (text, outcomes)
 }
 
-// An undo block has the usual reversal, or another action, or both, or neither.
+// Most drops try to bring back what they dropped. Any other undo block has the usual reversal, or
+// another action, or both, or neither.
 fn Dice.step(edit self) -> Step {
   action = @action()
+  if @chance(70) and @rebuild(action) is some(undo) { return Step { action, undo } }
   if @chance(75) { return Step { action, undo: none } }
   usual = opposite(action) else []
   Step { action, undo: usual.first_items(@below(3)) + List.filled_by(@below(2), _ => @action()) }
+}
+
+fn Dice.rebuild(edit self, dropping: Action) -> List<Action>? {
+  match dropping {
+    :drop(t) => [:create(t, @starting_columns().map(declared => declared.column))]
+    :alter(t, :drop(name)) => {
+      column = @new_column(name, copy_percent: 80)
+      var actions: List<Action> = [:alter(t, :add(column))]
+      if column.copy_of is some(source) and @chance(50) {
+        actions.push(:alter(t, :fill_from(name, source)))
+      }
+
+      actions
+    }
+    else => none
+  }
 }
 
 test "the releases have a fair share of each verdict" {
