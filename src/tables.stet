@@ -1,5 +1,6 @@
 // What's known about one table: which columns exist, which may have nulls, and which may be stale.
 import ./definitions { accounts_for, leaves_null, leaves_stale, omits, remembers }
+import ./effects { are_copies, can_alter, is_altered }
 import ./syntax { Alteration, ColumnDeclaration, Query }
 
 // Ids count up as columns are added, and survive a rename. `origin` is the id of the column that
@@ -30,10 +31,18 @@ pub type Table {
   pub readonly columns: Map<Text, Column> = Map(),
   pub readonly nulls: Map<Text, Cause> = Map(),
   pub readonly stale: Map<Text, Cause> = Map(),
-  next_column_id: Int = 0,
+  pub readonly next_column_id: Int = 0,
 }
   claim every name, column in @columns {
     if column.is_required { not @nulls.has(name) }
+  }
+  claim every name, _ in @nulls { @columns.has(name) }
+  claim every name, _ in @stale { @columns.has(name) }
+
+  // Each id is given out once.
+  claim every _, column in @columns { column.origin <= column.id < @next_column_id }
+  claim every name, column in @columns {
+    every other_name, other in @columns { name == other_name or column.id != other.id }
   }
 
 // A table that has rows already, which are only as good as its declaration says.
@@ -67,9 +76,22 @@ pub spec fn Table.requires(self, name: Text) -> Bool {
 }
 
 pub fn Table.alter(edit self, alteration: Alteration) {
+  claim succeeds == can_alter(old self, alteration)
+  claim if succeeds { is_altered(old self, alteration, self) }
   claim if fails { identical(self, old self) }
   claim if succeeds {
     every name, _ in old @columns { remembers(old self, self, name, alteration) }
+  }
+
+  // A copy never counts as current while it lacks values that the alteration gave to the data.
+  claim if succeeds and alteration is :add(added) and added.copy_of is not none {
+    @stale.has(added.name)
+  }
+
+  claim if succeeds and alteration is :backfill(filled) and (old @nulls).has(filled) {
+    every name: Text {
+      if are_copies(self, filled, name) { @stale.has(name) }
+    }
   }
 
   // An optional column can be made required exactly when it's complete.
@@ -175,6 +197,13 @@ fn may_leave_stale(query: Query, name: Text, column: Column, columns: Map<Text, 
 
 // Returns the other columns that hold the same data as this one.
 pub fn Table.copies_of(self, column: Column) -> List<Text> {
+  claim every name: Text {
+    result.has(name)
+      == (@columns.get(name) is some(other)
+        and other.origin == column.origin
+        and other.id != column.id)
+  }
+
   @columns.filter((_, other) => other.origin == column.origin and other.id != column.id).keys()
 }
 
@@ -250,7 +279,16 @@ fn Table.fill_nulls(edit self, name: Str) {
   column = @column(name)
   if @stale.has(name) { fail Refusal.needs_source(name) }
   if @nulls.swap_remove(name) is none { return }
-  for other in @copies_of(column) { _ = @stale.get_or_insert(other, :filled_alone(name)) }
+  mark_all(edit @stale, @copies_of(column), :filled_alone(name))
+}
+
+// A column that's marked already keeps its first cause.
+fn mark_all(edit causes: Map<Text, Cause>, names: [Text], cause: Cause) {
+  claim every name: Text {
+    causes.has(name) == ((old causes).has(name) or names.has(name))
+  }
+
+  for name in names { _ = causes.get_or_insert(name, cause) }
 }
 
 // Overwrites the column in every row, so it ends up exactly as good as its source.

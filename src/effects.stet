@@ -1,0 +1,115 @@
+// Which steps are allowed, and exactly what each one does. As in definitions.stet, none of this
+// runs, and none of it calls the code that it judges.
+import ./syntax { Alteration, ColumnDeclaration }
+import ./tables { Column, Table }
+
+// All that a verdict can depend on about one column.
+pub spec data Facts { column: Column, has_nulls: Bool, is_stale: Bool }
+
+pub spec fn facts_of(owner: Table, name: Text) -> Facts? {
+  column = try owner.columns.get(name)
+  Facts { column, has_nulls: owner.nulls.has(name), is_stale: owner.stale.has(name) }
+}
+
+pub spec fn are_copies(owner: Table, name: Text, other_name: Text) -> Bool {
+  name != other_name
+    and owner.columns.get(name) is some(column)
+    and owner.columns.get(other_name) is some(other)
+    and column.origin == other.origin
+}
+
+spec fn is_last_current_copy(owner: Table, name: Text) -> Bool {
+  not owner.stale.has(name)
+    and (any other, _ in owner.columns { are_copies(owner, name, other) })
+    and every other, _ in owner.columns {
+      if are_copies(owner, name, other) { owner.stale.has(other) }
+    }
+}
+
+pub spec fn can_alter(was: Table, alteration: Alteration) -> Bool {
+  match alteration {
+    :add(added) => not was.columns.has(added.name)
+      and (if added.copy_of is some(source) { was.columns.has(source) })
+      and if added.is_required { added.has_default and added.copy_of is none }
+    :drop(name) => was.columns.has(name) and not is_last_current_copy(was, name)
+    :rename(name, new_name) => was.columns.has(name) and not was.columns.has(new_name)
+    :make_required(name) => was.is_complete(name) and not was.requires(name)
+    :relax(name) => was.requires(name)
+    :set_default(name) => was.columns.get(name) is some(column) and not column.has_default
+    :drop_default(name) => was.columns.get(name) is some(column) and column.has_default
+    :backfill(name) => was.columns.has(name) and not was.stale.has(name)
+    :backfill_from(name, source) => are_copies(was, name, source)
+      and not was.stale.has(source)
+      and not (was.requires(name) and was.nulls.has(source))
+  }
+}
+
+// The column has this id and the declared attributes. It holds its source's data, or else new data.
+pub spec fn is_as_declared(owner: Table, declared: ColumnDeclaration, id: Int) -> Bool {
+  owner.columns.get(declared.name) is some(column)
+    and column.id == id
+    and column.is_required == declared.is_required
+    and column.has_default == declared.has_default
+    and match declared.copy_of {
+      some(source) => are_copies(owner, declared.name, source)
+      none => column.origin == id
+    }
+}
+
+// What the alteration makes of the column that had this name, or that gets it.
+spec fn alters_column(was: Table, alteration: Alteration, now: Table, name: Text) -> Bool {
+  before = facts_of(was, name)
+  after = facts_of(now, name)
+  match alteration {
+    :add(added) if added.name == name => is_as_declared(now, added, was.next_column_id)
+      and now.nulls.has(name) == not added.has_default
+      and now.stale.has(name) == (added.copy_of is not none)
+    :drop(dropped) | :rename(dropped, _) if dropped == name => after is none
+    :rename(renamed, new_name) if new_name == name => after == facts_of(was, renamed)
+    else => if before is some(facts) {
+      after == changed(was, alteration, name, facts)
+    } else {
+      after is none
+    }
+  }
+}
+
+spec fn changed(was: Table, alteration: Alteration, name: Text, facts: Facts) -> Facts {
+  column = facts.column
+  match alteration {
+    :make_required(target) if target == name => Facts {
+      ..facts,
+      column: Column { ..column, is_required: true },
+    }
+    :relax(target) if target == name => Facts {
+      ..facts,
+      column: Column { ..column, is_required: false },
+    }
+    :set_default(target) if target == name => Facts {
+      ..facts,
+      column: Column { ..column, has_default: true },
+    }
+    :drop_default(target) if target == name => Facts {
+      ..facts,
+      column: Column { ..column, has_default: false },
+    }
+    :backfill(target) if target == name => Facts { ..facts, has_nulls: false }
+    :backfill(target) if are_copies(was, target, name) and was.nulls.has(target) => Facts {
+      ..facts,
+      is_stale: true,
+    }
+    :backfill_from(target, source) if target == name => Facts {
+      column,
+      has_nulls: was.nulls.has(source),
+      is_stale: false,
+    }
+    else => facts
+  }
+}
+
+// No id is used again, so a new column is never taken for one that was dropped.
+pub spec fn is_altered(was: Table, alteration: Alteration, now: Table) -> Bool {
+  now.id == was.id
+    and now.next_column_id >= was.next_column_id
+    and every name: Text { alters_column(was, alteration, now, name) }
+}
