@@ -56,6 +56,35 @@ pub spec fn is_as_declared(owner: Table, declared: ColumnDeclaration, id: Int) -
     }
 }
 
+pub spec fn declares(columns: [ColumnDeclaration], name: Text) -> Bool {
+  any declared in columns { declared.name == name }
+}
+
+// No name comes twice, and each copy comes after its source.
+pub spec fn can_declare(columns: [ColumnDeclaration]) -> Bool {
+  every at, declared in columns {
+    not declares(columns[..at], declared.name)
+      and if declared.copy_of is some(source) { declares(columns[..at], source) }
+  }
+}
+
+pub spec fn has_just(made: Table, columns: [ColumnDeclaration]) -> Bool {
+  (every name: Text { made.columns.has(name) == declares(columns, name) })
+    and every at, declared in columns { is_as_declared(made, declared, at) }
+}
+
+// A table that the plan finds is as complete as `required`, `filled` and `synced` say, and no more.
+pub spec fn is_found(made: Table, columns: [ColumnDeclaration]) -> Bool {
+  has_just(made, columns) and every declared in columns {
+    made.nulls.has(declared.name) == not (declared.is_required or declared.is_filled)
+      and made.stale.has(declared.name) == (declared.copy_of is not none and not declared.is_synced)
+  }
+}
+
+pub spec fn is_created(made: Table, columns: [ColumnDeclaration]) -> Bool {
+  has_just(made, columns) and made.nulls.is_empty() and made.stale.is_empty()
+}
+
 // What the alteration makes of the column that had this name, or that gets it.
 spec fn alters_column(was: Table, alteration: Alteration, now: Table, name: Text) -> Bool {
   before = facts_of(was, name)

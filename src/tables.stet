@@ -1,6 +1,6 @@
 // What's known about one table: which columns exist, which may have nulls, and which may be stale.
 import ./definitions { accounts_for, leaves_null, leaves_stale, omits, remembers }
-import ./effects { are_copies, can_alter, is_altered }
+import ./effects { are_copies, can_alter, can_declare, is_altered, is_created, is_found }
 import ./syntax { Alteration, ColumnDeclaration, Query }
 
 // Ids count up as columns are added, and survive a rename. `origin` is the id of the column that
@@ -47,8 +47,14 @@ pub type Table {
 
 // A table that has rows already, which are only as good as its declaration says.
 pub fn Table.existing(id: Int, columns: [ColumnDeclaration]) -> Table {
+  claim succeeds == can_declare(columns)
+  claim if succeeds { result.id == id and is_found(result, columns) }
+
   var made = Table { id }
-  for column in columns {
+  for at, column in columns {
+    invariant made.id == id and made.next_column_id == at
+    invariant can_declare(columns[..at]) and is_found(made, columns[..at])
+
     made.declare(
       column,
       nulls: if column.is_required or column.is_filled { none } else { :from_the_start },
@@ -61,8 +67,17 @@ pub fn Table.existing(id: Int, columns: [ColumnDeclaration]) -> Table {
 
 // A table without rows, so every column starts complete.
 pub fn Table.empty(id: Int, columns: [ColumnDeclaration]) -> Table {
+  claim succeeds == can_declare(columns)
+  claim if succeeds { result.id == id and is_created(result, columns) }
+
   var made = Table { id }
-  for column in columns { made.declare(column, nulls: none, stale: none) }
+  for at, column in columns {
+    invariant made.id == id and made.next_column_id == at
+    invariant can_declare(columns[..at]) and is_created(made, columns[..at])
+
+    made.declare(column, nulls: none, stale: none)
+  }
+
   made
 }
 
