@@ -1,8 +1,11 @@
 // One stage of a release: the tables, and the versions that may be using them.
+part proofs/database
+
 import ./definitions {
-  accounts_for, accounts_for_writers, alteration_of, is_valid, may_run, only_spoils, remembers,
-  runs, table_name_after,
+  accounts_for, accounts_for_writers, alteration_of, is_valid, leaves_null, leaves_stale, may_run,
+  only_spoils, remembers, runs, table_name_after,
 }
+import ./effects { have_run, is_exposed, outdates, writes_null }
 import ./faults { Fault, faults_of, may_go_through }
 import ./syntax { Action, Location, Query, TableDeclaration }
 import ./tables { Table }
@@ -144,17 +147,47 @@ pub fn Database.faults(self) -> List<QueryFault> {
 
 // One pass is enough, since what a query spoils doesn't depend on what's spoiled already.
 fn expose_to_writers(edit schema: Map<Text, Table>, live: Versions) {
+  claim is_exposed(old schema, live, schema)
   claim accounts_for_writers(schema, live)
-  claim only_spoils(old schema, schema)
 
   for _, version in live {
-    for query in version.queries { expose_to(edit schema, query) }
+    invariant only_spoils(old schema, schema)
+    invariant every table_name, was in old schema {
+      every name: Text {
+        nulled = any key, done in live {
+          not _rest.has(key) and writes_null(done.queries, old schema, table_name, name)
+        }
+
+        outdated = any key, done in live {
+          not _rest.has(key) and outdates(done.queries, old schema, table_name, name)
+        }
+
+        schema[table_name].nulls.has(name) == (was.nulls.has(name) or nulled)
+          and schema[table_name].stale.has(name) == (was.stale.has(name) or outdated)
+      }
+    }
+
+    proof marks_dont_matter(old schema, schema, version.queries)
+    expose_to_all(edit schema, version.queries)
+  }
+
+  proof exposure_accounts(old schema, live, schema)
+}
+
+fn expose_to_all(edit schema: Map<Text, Table>, queries: [Query]) {
+  claim have_run(old schema, queries, schema)
+
+  for at, query in queries {
+    invariant have_run(old schema, queries[..at], schema)
+
+    proof marks_dont_matter(old schema, schema, [query])
+    expose_to(edit schema, query)
   }
 }
 
 // A query that the database always rejects writes nothing.
 fn expose_to(edit schema: Map<Text, Table>, query: Query) {
-  claim only_spoils(old schema, schema)
+  claim have_run(old schema, [query], schema)
   claim if may_run(query, old schema) { accounts_for(schema[query.table_name], query) }
 
   is_writer = query.verb == :insert or not query.writes.is_empty()

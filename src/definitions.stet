@@ -104,6 +104,8 @@ pub spec fn only_spoils(before: Map<Text, Table>, after: Map<Text, Table>) -> Bo
     before.has(table_name) == after.has(table_name)
       and if before.get(table_name) is some(was) and after.get(table_name) is some(now) {
         identical(was.columns, now.columns)
+          and was.id == now.id
+          and was.next_column_id == now.next_column_id
           and (every name, _ in was.nulls { now.nulls.has(name) })
           and every name, _ in was.stale { now.stale.has(name) }
       }

@@ -1,7 +1,9 @@
 // Which steps are allowed, and exactly what each one does. As in definitions.stet, none of this
 // runs, and none of it calls the code that it judges.
-import ./syntax { Alteration, ColumnDeclaration }
+import ./definitions { leaves_null, leaves_stale, may_run, only_spoils }
+import ./syntax { Action, Alteration, ColumnDeclaration, Query }
 import ./tables { Column, Table }
+import ./versions { Versions }
 
 // All that a verdict can depend on about one column.
 pub spec data Facts { column: Column, has_nulls: Bool, is_stale: Bool }
@@ -141,4 +143,59 @@ pub spec fn is_altered(was: Table, alteration: Alteration, now: Table) -> Bool {
   now.id == was.id
     and now.next_column_id >= was.next_column_id
     and every name: Text { alters_column(was, alteration, now, name) }
+}
+
+// Some call of one of the queries goes through, and stores a null in this column.
+pub spec fn writes_null(
+  queries: [Query],
+  schema: Map<Text, Table>,
+  table_name: Text,
+  name: Text,
+) -> Bool {
+  any query in queries {
+    query.table_name == table_name
+      and may_run(query, schema)
+      and schema[table_name].columns.get(name) is some(column)
+      and not column.is_required
+      and leaves_null(query, name, column)
+  }
+}
+
+// Some call of one of the queries goes through, and leaves this copy behind.
+pub spec fn outdates(
+  queries: [Query],
+  schema: Map<Text, Table>,
+  table_name: Text,
+  name: Text,
+) -> Bool {
+  any query in queries {
+    query.table_name == table_name
+      and may_run(query, schema)
+      and schema[table_name].columns.get(name) is some(column)
+      and leaves_stale(query, name, column, schema[table_name].columns)
+  }
+}
+
+// The queries have run. A column is marked exactly if it was before, or one of them spoils it.
+pub spec fn have_run(before: Map<Text, Table>, queries: [Query], after: Map<Text, Table>) -> Bool {
+  only_spoils(before, after) and every table_name, was in before {
+    every name: Text {
+      now = after[table_name]
+      now.nulls.has(name) == (was.nulls.has(name) or writes_null(queries, before, table_name, name))
+        and now.stale.has(name)
+          == (was.stale.has(name) or outdates(queries, before, table_name, name))
+    }
+  }
+}
+
+// The same goes for the queries of all the live versions.
+pub spec fn is_exposed(before: Map<Text, Table>, live: Versions, after: Map<Text, Table>) -> Bool {
+  only_spoils(before, after) and every table_name, was in before {
+    every name: Text {
+      nulled = any _, version in live { writes_null(version.queries, before, table_name, name) }
+      outdated = any _, version in live { outdates(version.queries, before, table_name, name) }
+      after[table_name].nulls.has(name) == (was.nulls.has(name) or nulled)
+        and after[table_name].stale.has(name) == (was.stale.has(name) or outdated)
+    }
+  }
 }

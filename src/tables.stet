@@ -150,6 +150,7 @@ pub fn Table.alter(edit self, alteration: Alteration) {
 // Records what a query of this table may do to its rows.
 pub fn Table.expose_to(edit self, query: Query) {
   claim identical(@columns, old @columns) and @id == old @id
+  claim @next_column_id == old @next_column_id
   claim accounts_for(self, query)
 
   // Nothing is forgotten, and nothing is spoiled without a reason.
