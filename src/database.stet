@@ -5,7 +5,9 @@ import ./definitions {
   accounts_for, accounts_for_writers, alteration_of, is_valid, leaves_null, leaves_stale, may_run,
   only_spoils, remembers, runs, table_name_after,
 }
-import ./effects { have_run, is_exposed, outdates, writes_null }
+import ./effects {
+  can_take, have_run, is_changed, is_deployed, is_exposed, leads_to, outdates, writes_null,
+}
 import ./faults { Fault, faults_of, may_go_through }
 import ./syntax { Action, Location, Query, TableDeclaration }
 import ./tables { Table }
@@ -25,10 +27,13 @@ pub data QueryFault { query: Text, at: Location, fault: Fault }
 pub type Database {
   pub readonly schema: Map<Text, Table>,
   pub readonly live: Versions,
-  next_table_id: Int,
+  pub readonly next_table_id: Int,
 }
   // A column counts as filled, or as current, only while every live writer keeps it so.
   claim accounts_for_writers(@schema, @live)
+
+  // So a table that's created is never taken for one that was dropped.
+  claim every _, owner in @schema { owner.id < @next_table_id }
 
 pub fn Database.new() -> Database { Database { schema: Map(), live: Map(), next_table_id: 0 } }
 
@@ -45,18 +50,12 @@ pub fn Database.adopt(edit self, declared: TableDeclaration) {
 
 // Takes a step, and then lets the live versions run any of their queries, any number of times.
 pub fn Database.apply(edit self, action: Action, declared_versions: Versions) {
+  claim succeeds == can_take(old self, action, declared_versions)
+  claim if succeeds { leads_to(old self, action, declared_versions, self) }
   claim if fails { identical(self, old self) }
 
   // A version may be live from the step that deploys it until the step that retires it.
-  claim if succeeds {
-    every name: Text {
-      identical(@live.get(name), match action {
-        :deploy(deployed) if deployed == name => declared_versions.get(name)
-        :retire(retired) if retired == name => none
-        else => (old @live).get(name)
-      })
-    }
-  }
+  claim if succeeds { is_deployed(old @live, action, declared_versions, @live) }
 
   // Nothing but its own backfill makes a column complete. Retiring the writer doesn't.
   claim every table_name, before in old @schema {
@@ -121,6 +120,7 @@ pub fn Database.apply(edit self, action: Action, declared_versions: Versions) {
     }
   }
 
+  prove is_changed(old @schema, action, @schema, old @next_table_id)
   expose_to_writers(edit @schema, @live)
 }
 

@@ -1,5 +1,6 @@
 // Which steps are allowed, and exactly what each one does. As in definitions.stet, none of this
 // runs, and none of it calls the code that it judges.
+import ./database { Database }
 import ./definitions { leaves_null, leaves_stale, may_run, only_spoils }
 import ./syntax { Action, Alteration, ColumnDeclaration, Query }
 import ./tables { Column, Table }
@@ -98,14 +99,14 @@ spec fn alters_column(was: Table, alteration: Alteration, now: Table, name: Text
     :drop(dropped) | :rename(dropped, _) if dropped == name => after is none
     :rename(renamed, new_name) if new_name == name => after == facts_of(was, renamed)
     else => if before is some(facts) {
-      after == changed(was, alteration, name, facts)
+      after == facts_after(was, alteration, name, facts)
     } else {
       after is none
     }
   }
 }
 
-spec fn changed(was: Table, alteration: Alteration, name: Text, facts: Facts) -> Facts {
+spec fn facts_after(was: Table, alteration: Alteration, name: Text, facts: Facts) -> Facts {
   column = facts.column
   match alteration {
     :make_required(target) if target == name => Facts {
@@ -143,6 +144,38 @@ pub spec fn is_altered(was: Table, alteration: Alteration, now: Table) -> Bool {
   now.id == was.id
     and now.next_column_id >= was.next_column_id
     and every name: Text { alters_column(was, alteration, now, name) }
+}
+
+// The tables are as the action itself leaves them, before any query has run.
+pub spec fn is_changed(
+  was: Map<Text, Table>,
+  action: Action,
+  now: Map<Text, Table>,
+  new_id: Int,
+) -> Bool {
+  every name: Text {
+    match action {
+      :create_table(declared) if declared.name == name =>
+        now.get(name) is some(made) and made.id == new_id and is_created(made, declared.columns)
+      :drop_table(gone) | :rename_table(gone, _) if gone == name => not now.has(name)
+      :rename_table(renamed, new_name) if new_name == name =>
+        identical(now.get(name), was.get(renamed))
+      :alter(altered, alteration) if altered == name => was.get(name) is some(before)
+        and now.get(name) is some(after)
+        and is_altered(before, alteration, after)
+      else => identical(now.get(name), was.get(name))
+    }
+  }
+}
+
+pub spec fn is_deployed(was: Versions, action: Action, declared: Versions, now: Versions) -> Bool {
+  every name: Text {
+    identical(now.get(name), match action {
+      :deploy(deployed) if deployed == name => declared.get(name)
+      :retire(retired) if retired == name => none
+      else => was.get(name)
+    })
+  }
 }
 
 // Some call of one of the queries goes through, and stores a null in this column.
@@ -198,4 +231,31 @@ pub spec fn is_exposed(before: Map<Text, Table>, live: Versions, after: Map<Text
         and after[table_name].stale.has(name) == (was.stale.has(name) or outdated)
     }
   }
+}
+
+pub spec fn can_take(before: Database, action: Action, declared: Versions) -> Bool {
+  match action {
+    :deploy(name) => declared.has(name) and not before.live.has(name)
+    :retire(name) => before.live.has(name)
+    :create_table(made) => not before.schema.has(made.name) and can_declare(made.columns)
+    :drop_table(name) => before.schema.has(name)
+    :rename_table(name, new_name) => before.schema.has(name) and not before.schema.has(new_name)
+    :alter(name, alteration) =>
+      before.schema.get(name) is some(target) and can_alter(target, alteration)
+  }
+}
+
+// A whole step: the action has its effect, and then the versions that are live run their queries.
+pub spec fn leads_to(
+  before: Database,
+  action: Action,
+  declared: Versions,
+  after: Database,
+) -> Bool {
+  is_deployed(before.live, action, declared, after.live)
+    and after.next_table_id >= before.next_table_id
+    and any changed: Map<Text, Table> {
+      is_changed(before.schema, action, changed, before.next_table_id)
+        and is_exposed(changed, after.live, after.schema)
+    }
 }

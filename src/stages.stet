@@ -1,5 +1,6 @@
 // Walks through a list of actions, and checks the database after each.
 import ./database { Database, QueryFault, Refusal }
+import ./effects { can_take, leads_to }
 import ./syntax { Action }
 import ./versions { Versions }
 
@@ -22,6 +23,13 @@ pub fn Stage.is_safe(self) -> Bool {
 }
 
 pub fn Stage.after(self, action: Action, declared: Versions) -> Stage {
+  claim (result.refusal is none) == can_take(@state, action, declared)
+  claim if result.refusal is none {
+    leads_to(@state, action, declared, result.state)
+  } else {
+    identical(result.state, @state)
+  }
+
   var state = copy @state
   state.apply(action, declared) catch refusal { return Stage.of(state, refusal) }
   Stage.of(state, none)
