@@ -6,7 +6,8 @@ import ./definitions {
   only_spoils, remembers, runs, table_name_after,
 }
 import ./effects {
-  can_take, have_run, is_changed, is_deployed, is_exposed, leads_to, outdates, writes_null,
+  can_take, have_run, is_changed, is_deployed, is_exposed, is_found, leads_to, outdates,
+  writes_null,
 }
 import ./faults { Fault, faults_of, may_go_through }
 import ./syntax { Action, Location, Query, TableDeclaration }
@@ -37,15 +38,26 @@ pub type Database {
 
 pub fn Database.new() -> Database { Database { schema: Map(), live: Map(), next_table_id: 0 } }
 
-// Adds a table that was there before the plan.
+// Adds a table that was there before the plan. The starting versions are deployed after the last
+// one.
 pub fn Database.adopt(edit self, declared: TableDeclaration) {
+  proved require @live.is_empty()
+  claim identical(@live, old @live)
+  claim if succeeds {
+    not (old @schema).has(declared.name)
+      and @schema.get(declared.name) is some(made)
+      and is_found(made, declared.columns)
+      and every other: Text {
+        other == declared.name or identical(@schema.get(other), (old @schema).get(other))
+      }
+  }
+
   if @schema.has(declared.name) { fail Refusal.table_exists(declared.name) }
   @schema[declared.name] = Table.existing(@next_table_id, declared.columns) catch e {
     fail Refusal.by_table(declared.name, e)
   }
 
   @next_table_id += 1
-  expose_to_writers(edit @schema, @live)
 }
 
 // Takes a step, and then lets the live versions run any of their queries, any number of times.
@@ -56,6 +68,8 @@ pub fn Database.apply(edit self, action: Action, declared_versions: Versions) {
 
   // A version may be live from the step that deploys it until the step that retires it.
   claim if succeeds { is_deployed(old @live, action, declared_versions, @live) }
+
+  claim if succeeds and action is :deploy(_) { is_exposed(old @schema, @live, @schema) }
 
   // Nothing but its own backfill makes a column complete. Retiring the writer doesn't.
   claim every table_name, before in old @schema {

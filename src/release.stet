@@ -1,15 +1,67 @@
 // Puts the declarations of all the files together.
 import ./database { Database }
+import ./effects { is_exposed, is_found }
 import ./parse { Declaration }
 import ./syntax { InputError, Plan, Step, VersionDeclaration }
+import ./tables { Table }
 import ./versions { Versions, resolve }
 import ./wording
 
 pub data Release { start: Database, steps: List<Step>, versions: Versions }
 
+// The schema has the declared tables and no others, each as complete as it's declared.
+pub spec fn has_tables(schema: Map<Text, Table>, declarations: [Declaration]) -> Bool {
+  (every declaration in declarations {
+    if declaration is :starting_table(declared) {
+      schema.get(declared.name) is some(found) and is_found(found, declared.columns)
+    }
+  })
+    and every name, _ in schema {
+      any declaration in declarations {
+        declaration is :starting_table(declared) and declared.name == name
+      }
+    }
+}
+
+// The named versions are live with all of their queries, and no others are.
+pub spec fn are_just(live: Versions, names: [Text], declared: Versions) -> Bool {
+  every name: Text {
+    live.has(name) == names.has(name)
+      and if live.has(name) { identical(live.get(name), declared.get(name)) }
+  }
+}
+
 pub fn assemble(declarations: [Declaration]) -> Release {
+  // There's a plan, and the release is what every plan in the input says.
+  claim if succeeds {
+    any declaration in declarations { declaration is :plan(_) }
+  }
+
+  claim if succeeds {
+    every declaration in declarations {
+      if declaration is :plan(plan) {
+        result.steps == plan.steps
+          and are_just(result.start.live, plan.starting_versions, result.versions)
+      }
+    }
+  }
+
+  // The tables are as they're declared, less what the starting versions spoil.
+  claim if succeeds {
+    any found: Map<Text, Table> {
+      has_tables(found, declarations) and is_exposed(found, result.start.live, result.start.schema)
+    }
+  }
+
   var start = Database(), declared_versions = List<VersionDeclaration>(), plans = List<Plan>()
-  for declaration in declarations {
+  for at, declaration in declarations {
+    invariant start.live.is_empty() and has_tables(start.schema, declarations[..at])
+    invariant every done in declarations[..at] {
+      if done is :plan(plan) { plans.has(plan) }
+    }
+
+    invariant plans.is_empty() or any done in declarations[..at] { done is :plan(_) }
+
     match declaration {
       :starting_table(declared) => start.adopt(declared) catch e {
         fail InputError { at: declared.at, message: wording.refusal(e) }
@@ -25,11 +77,32 @@ pub fn assemble(declarations: [Declaration]) -> Release {
   }
 
   resolved = resolve(declared_versions)
-  for name in plan.starting_versions {
-    start.apply(:deploy(name), resolved) catch e {
-      fail InputError { at: plan.at, message: wording.refusal(e) }
-    }
+  prove has_tables(start.schema, declarations)
+  deploy_all(edit start, plan.starting_versions, resolved) catch e {
+    fail InputError { at: plan.at, message: wording.refusal(e) }
   }
 
   Release { start, steps: plan.steps, versions: resolved }
+}
+
+fn deploy_all(edit start: Database, names: [Text], declared: Versions) {
+  proved require start.live.is_empty()
+  claim if succeeds {
+    are_just(start.live, names, declared) and is_exposed(old start.schema, start.live, start.schema)
+  }
+
+  for at, name in names {
+    invariant are_just(start.live, names[..at], declared)
+    invariant is_exposed(old start.schema, start.live, start.schema)
+
+    spec before = start
+    start.apply(:deploy(name), declared)
+    proof database.exposures_add_up(
+      old start.schema,
+      before.live,
+      before.schema,
+      start.live,
+      start.schema,
+    )
+  }
 }

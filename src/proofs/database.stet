@@ -37,3 +37,29 @@ proof fn exposure_accounts(before: Map<Text, Table>, live: Versions, after: Map<
     }
   }
 }
+
+// Deploying versions one at a time spoils what deploying them together would.
+pub proof fn exposures_add_up(
+  first: Map<Text, Table>,
+  some_live: Versions,
+  between: Map<Text, Table>,
+  all_live: Versions,
+  last: Map<Text, Table>,
+) {
+  require is_exposed(first, some_live, between), is_exposed(between, all_live, last)
+  require every name, _ in some_live { identical(all_live.get(name), some_live.get(name)) }
+  claim is_exposed(first, all_live, last)
+
+  prove every _, version in all_live {
+    every table_name: Text {
+      every name: Text {
+        writes_null(version.queries, first, table_name, name)
+            == writes_null(version.queries, between, table_name, name)
+          and outdates(version.queries, first, table_name, name)
+            == outdates(version.queries, between, table_name, name)
+      }
+    }
+  } by {
+    marks_dont_matter(first, between, version.queries)
+  }
+}
