@@ -4,7 +4,7 @@ import ./effects { is_exposed, is_found }
 import ./parse { Declaration }
 import ./syntax { InputError, Plan, Step, VersionDeclaration }
 import ./tables { Table }
-import ./versions { Versions, resolve }
+import ./versions { Versions, are_versions_of, resolve }
 import ./wording
 
 pub data Release { start: Database, steps: List<Step>, versions: Versions }
@@ -31,6 +31,14 @@ pub spec fn are_just(live: Versions, names: [Text], declared: Versions) -> Bool 
   }
 }
 
+pub spec fn versions_in(declarations: [Declaration]) -> [VersionDeclaration] {
+  declarations.flat_map(declaration => if declaration is :version(declared) {
+    [declared]
+  } else {
+    []
+  })
+}
+
 pub fn assemble(declarations: [Declaration]) -> Release {
   // There's a plan, and the release is what every plan in the input says.
   claim if succeeds {
@@ -46,6 +54,8 @@ pub fn assemble(declarations: [Declaration]) -> Release {
     }
   }
 
+  claim if succeeds { are_versions_of(result.versions, versions_in(declarations)) }
+
   // The tables are as they're declared, less what the starting versions spoil.
   claim if succeeds {
     any found: Map<Text, Table> {
@@ -60,6 +70,7 @@ pub fn assemble(declarations: [Declaration]) -> Release {
       if done is :plan(plan) { plans.has(plan) }
     }
 
+    invariant declared_versions == versions_in(declarations[..at])
     invariant plans.is_empty() or any done in declarations[..at] { done is :plan(_) }
 
     match declaration {
