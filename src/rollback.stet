@@ -2,6 +2,7 @@
 import ./database { Database, QueryFault, Refusal }
 import ./definitions { holds_data_of, restores }
 import ./release { Release }
+import ./reversals { drops_data, is_one_way, moves_down_to, opposite }
 import ./stages { Stage, is_walk, walk }
 import ./syntax { Action, Alteration, ColumnName }
 import ./tables { Table }
@@ -33,6 +34,16 @@ pub spec fn leads_back(way: [Stage], start: Database) -> Bool {
 pub fn Rollback.of(planned: Release, reached: [Stage]) -> Rollback {
   require 1 <= reached.size <= planned.steps.size + 1
   claim (result.obstacle is none) == leads_back(result.stages, planned.start)
+
+  // It gives up only at a step that can't be undone. Otherwise it undoes every step, last first.
+  claim if result.obstacle is some(:irreversible(number)) {
+    1 <= number < reached.size and is_one_way(planned.steps[number - 1], reached[number])
+  } else {
+    result.moves == moves_down_to(1, planned.steps, reached) and every number in 1..reached.size {
+      not is_one_way(planned.steps[number - 1], reached[number])
+    }
+  }
+
   claim result.obstacle is some(:irreversible(_))
     or is_walk(
       result.stages,
@@ -53,12 +64,19 @@ pub fn Rollback.of(planned: Release, reached: [Stage]) -> Rollback {
 type Irreversible { step: Int }
 
 fn moves_back(planned: Release, reached: [Stage]) -> List<Move> {
+  require 1 <= reached.size <= planned.steps.size + 1
+
   var moves = List<Move>()
   for number in reverse 1..reached.size {
+    invariant moves == moves_down_to(number, planned.steps, reached)
+    invariant every later in number..reached.size {
+      not is_one_way(planned.steps[later - 1], reached[later])
+    }
+
     if reached[number].refusal is not none { continue }  // It did nothing to undo.
     step = planned.steps[number - 1]
     actions = step.undo else reversal(step.action) else fail Irreversible { step: number }
-    for action in actions { moves.push(Move { action, undoes: number }) }
+    moves += actions.map(action => Move { action, undoes: number })
   }
 
   moves
@@ -66,6 +84,9 @@ fn moves_back(planned: Release, reached: [Stage]) -> List<Move> {
 
 // Returns none for an action that destroys data.
 fn reversal(action: Action) -> List<Action>? {
+  claim if result is some(actions) { actions == opposite(action) }
+  claim (result is none) == drops_data(action)
+
   match action {
     :deploy(version) => [:retire(version)]
     :retire(version) => [:deploy(version)]
