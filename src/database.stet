@@ -145,15 +145,46 @@ pub spec fn Database.is_healthy(self) -> Bool {
   }
 }
 
+// The faults name each live query that isn't valid, and no other.
+pub spec fn Database.is_described_by(self, faults: [QueryFault]) -> Bool {
+  (every _, version in @live {
+    every query in version.queries {
+      is_valid(query, @schema) or any found in faults { is_about(found, query) }
+    }
+  })
+    and every found in faults {
+      any _, version in @live {
+        any query in version.queries { is_about(found, query) and not is_valid(query, @schema) }
+      }
+    }
+}
+
+pub spec fn is_about(found: QueryFault, query: Query) -> Bool {
+  found.query == query.name and found.at == query.at
+}
+
 pub fn Database.faults(self) -> List<QueryFault> {
   claim result.is_empty() == @is_healthy()
+  claim @is_described_by(result)
 
   var found = List<QueryFault>()
-  for _, version in @live {
-    for query in version.queries {
-      found += faults_of(query, @schema)
-        .map(fault => QueryFault { query: query.name, at: query.at, fault })
-    }
+  for _, version in @live { found += faults_in(version.queries, @schema) }
+  found
+}
+
+fn faults_in(queries: [Query], schema: Map<Text, Table>) -> List<QueryFault> {
+  claim every query in queries {
+    is_valid(query, schema) or any listed in result { is_about(listed, query) }
+  }
+
+  claim every listed in result {
+    any query in queries { is_about(listed, query) and not is_valid(query, schema) }
+  }
+
+  var found = List<QueryFault>()
+  for query in queries {
+    found += faults_of(query, schema)
+      .map(fault => QueryFault { query: query.name, at: query.at, fault })
   }
 
   found

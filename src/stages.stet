@@ -10,6 +10,7 @@ pub type Stage {
   pub readonly faults: List<QueryFault>,
 }
   claim @faults.is_empty() == @state.is_healthy()
+  claim @state.is_described_by(@faults)
 
 fn Stage.of(take state: Database, refusal: Refusal?) -> Stage {
   faults = state.faults()
