@@ -36,6 +36,18 @@ fn report_error(exit_code: u8, message: Str) -> u8 {
 }
 
 fn main() -> u8 {
+  // 0 and 1 are verdicts on the release that was read, unless --help was all that was asked for.
+  claim if result <= 1 {
+    cli.read failed _ or any read_release(_) returned given {
+      any Review.of(judged) returned review {
+        identical(judged, given) and (result == 0) == review.is_safe()
+      }
+    }
+  }
+
+  // No verdict is given unless its report was printed.
+  claim if result <= 1 { cli.read failed _ or io.write_stdout returned _ }
+
   options = cli.read<Options>("rollcheck") catch e { return cli.report(e) }
   planned = read_release(options.files) catch e { return report_error(2, "{e}") }
   if options.step is some(number) and not (0 <= number <= planned.steps.size) {

@@ -32,6 +32,14 @@ echo 'plan from v1 { deploy v2; add column users.email; retire v1 }' > bad
 expect_exit 1 "$PROGRAM" app - < bad
 expect_text out "app:3: step 1: v2/profile uses users.email, which doesn't exist"
 
+# A report that's lost isn't a verdict, whether the plan is safe or not.
+if [ -w /dev/full ]; then
+  for plan in good bad; do
+    expect_exit 3 sh -c '"$PROGRAM" app "$1" > /dev/full' sh "$plan"
+    expect_text err 'the output is incomplete'
+  done
+fi
+
 expect_exit 2 "$PROGRAM" missing
 expect_text err 'no such file or folder'
 
