@@ -7,8 +7,10 @@ const app: Str = embed "../examples/app.roll"
 const careful: Str = embed "../examples/careful.roll"
 const hasty: Str = embed "../examples/hasty.roll"
 const reversible: Str = embed "../examples/reversible.roll"
+const mistakes: Str = embed "../test/mistakes.roll"
 const careful_report: Str = embed "../test/careful.out"
 const hasty_report: Str = embed "../test/hasty.out"
+const mistakes_report: Str = embed "../test/mistakes.out"
 
 fn with_tool(scene: fn()) {
   scenarios.run(
@@ -29,6 +31,13 @@ test "a careful plan is safe, and one that backfills too soon isn't" with scenar
     expect run_command("- app.roll", input: careful) == CommandResult { stdout: careful_report }
     expect run_command("app.roll hasty.roll")
       == CommandResult { exit_code: 1, stdout: hasty_report }
+  })
+}
+
+test "each kind of problem is explained" with scenarios {
+  with_tool(() => {
+    write_file("mistakes.roll", mistakes)
+    expect run_command("mistakes.roll") == CommandResult { exit_code: 1, stdout: mistakes_report }
   })
 }
 

@@ -129,3 +129,15 @@ test "a mistake in a plan is reported with its line" {
   expect error_in(`plan from v1 { add column t.a filled }`)
     == "in:1: a is new, so it can't be filled or synced"
 }
+
+test "a word that isn't in the language is never taken for one that is" {
+  expect error_in(`version v { q: upsert into t (a) }`)
+    == "in:1: expected 'select', 'insert', 'update' or 'delete', but found 'upsert'"
+  expect error_in(`plan from v1 { deployed v2 }`)
+    == "in:1: expected a step (deploy, retire, create, add, drop, rename, backfill, require, relax "
+      + "or set), but found 'deployed'"
+  expect error_in(`plan from v1 { drop index t.a }`)
+    == "in:1: expected 'table', 'column' or 'default', but found 'index'"
+  expect error_in(`plan from v1 { rename t.a to b }`)
+    == "in:1: expected 'table' or 'column', but found 't'"
+}
