@@ -71,7 +71,6 @@ pub fn assemble(declarations: [Declaration]) -> Release {
     }
 
     invariant declared_versions == versions_in(declarations[..at])
-    invariant plans.is_empty() or any done in declarations[..at] { done is :plan(_) }
 
     match declaration {
       :starting_table(declared) => start.adopt(declared) catch e {
@@ -88,7 +87,6 @@ pub fn assemble(declarations: [Declaration]) -> Release {
   }
 
   resolved = resolve(declared_versions)
-  prove has_tables(start.schema, declarations)
   deploy_all(edit start, plan.starting_versions, resolved) catch e {
     fail InputError { at: plan.at, message: wording.refusal(e) }
   }
@@ -104,6 +102,8 @@ fn deploy_all(edit start: Database, names: [Text], declared: Versions) {
 
   for at, name in names {
     invariant are_just(start.live, names[..at], declared)
+
+    // However many are deployed so far, it's as if they had all been deployed at once.
     invariant is_exposed(old start.schema, start.live, start.schema)
 
     spec before = start

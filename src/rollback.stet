@@ -69,6 +69,8 @@ fn moves_back(planned: Release, reached: [Stage]) -> List<Move> {
   var moves = List<Move>()
   for number in reverse 1..reached.size {
     invariant moves == moves_down_to(number, planned.steps, reached)
+
+    // The loop has passed no step that it should have given up at.
     invariant every later in number..reached.size {
       not is_one_way(planned.steps[later - 1], reached[later])
     }

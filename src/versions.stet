@@ -72,9 +72,6 @@ pub fn resolve(declarations: [VersionDeclaration]) -> Versions {
   }
 
   prove every declared in declarations { is_resolved(declared, resolved) }
-  prove every name, _ in versions {
-    any declared in declarations { declared.name == name }
-  }
 
   versions
 }

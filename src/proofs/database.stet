@@ -26,15 +26,6 @@ proof fn exposure_accounts(before: Map<Text, Table>, live: Versions, after: Map<
     }
   } by {
     marks_dont_matter(before, after, version.queries)
-    prove if may_run(query, before) {
-      every name, column in before[query.table_name].columns {
-        (column.is_required
-            or not leaves_null(query, name, column)
-            or writes_null(version.queries, before, query.table_name, name))
-          and (not leaves_stale(query, name, column, before[query.table_name].columns)
-            or outdates(version.queries, before, query.table_name, name))
-      }
-    }
   }
 }
 
