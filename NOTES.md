@@ -24,8 +24,10 @@
 - A step is refused if it names what doesn't exist, or sets what's set already, as in deploying a
   live version. A backfill may be repeated.
 - A backfill that a live writer spoils isn't a problem by itself. Reading or requiring the column is.
-- A backfill is refused if its source is stale, if it would copy nulls into a required column, or if
-  it has no source and the column is stale. Filling a column's nulls makes its copies stale.
+- A backfill is refused if its source is stale or isn't another copy of the column, if it would copy
+  nulls into a required column, or if it has no source and the column is stale. Filling a column's
+  nulls makes its copies stale.
+- `synced` says nothing about nulls. A synced copy needs its own `filled`, even if its source has one.
 - Dropping the only current copy is refused while a stale one remains.
 - A column can be added as required only if it has a default and isn't a copy. A table is taken to
   have rows from the step after it's created.
