@@ -2,8 +2,8 @@
 part proofs/database
 
 import ./definitions {
-  accounts_for, accounts_for_writers, alteration_of, is_valid, leaves_null, leaves_stale, may_run,
-  only_spoils, remembers, runs, table_name_after,
+  accounts_for, accounts_for_writers, alteration_of, is_valid, may_run, only_spoils, remembers,
+  runs, table_name_after,
 }
 import ./effects {
   can_take, have_run, is_changed, is_deployed, is_exposed, is_found, leads_to, outdates,
