@@ -4,6 +4,7 @@ const declared = `
   version old { add: insert into t (a); show: select a from t }
   version both { add: insert into t (a, b); show: select a from t }
   version new { add: insert into t (b); show: select b from t }
+  version best_effort { add: insert into t (a, b?); show: select b? from t }
   `
 
 fn Database.run(edit self, steps: [Str]) {
@@ -62,4 +63,11 @@ test "steps that name the wrong thing are refused" {
   expect database.run(["drop table t"]) fails Refusal.no_table("t")
   database.run(["drop table u"])
   expect database.schema.is_empty()
+}
+
+test "a copy that may get null where another gets a value can't be read, or take its place" {
+  var database = with_new_copy()
+  database.run(["deploy best_effort", "retire old", "backfill t.b from a"])
+  expect database.faults().map(found => found.query) == ["best_effort/show"]
+  expect database.run(["drop column t.a"]) fails Refusal.by_table("t", :last_current_copy("a"))
 }
