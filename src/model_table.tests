@@ -130,15 +130,25 @@ pub fn Table.variants(self, rows: [Row], writes: [Write]) -> List<Row> {
       made.push(changed)
       for write in writes {
         if write.is_nullable and @find(write.column) is some(at) {
-          var with_null = copy changed
-          with_null[at] = Cell { value: none, latest: none }
-          made.push(with_null)
+          made.push(@with_null(changed, at, writes))
         }
       }
     }
   }
 
   made
+}
+
+// The null is the latest value only if every copy that's written can be given it.
+fn Table.with_null(self, row: Row, at: Int, writes: [Write]) -> Row {
+  copies = @group(at).map(other => @columns[other].name)
+  var changed = copy row
+  changed[at].value = none
+  if writes.all(write => write.is_nullable or not copies.has(write.column)) {
+    changed[at].latest = none
+  }
+
+  changed
 }
 
 pub fn Table.default_row(self) -> Row {

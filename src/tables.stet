@@ -153,6 +153,18 @@ pub fn Table.expose_to(edit self, query: Query) {
   claim @next_column_id == old @next_column_id
   claim accounts_for(self, query)
 
+  // No copy counts as current if it may be null where another current copy has a value.
+  claim every name, column in @columns {
+    every other_name, other in @columns {
+      if are_copies(self, name, other_name)
+          and not column.is_required
+          and leaves_null(query, name, column)
+          and not leaves_null(query, other_name, other) {
+        @stale.has(name) or @stale.has(other_name)
+      }
+    }
+  }
+
   // Nothing is forgotten, and nothing is spoiled without a reason.
   claim every name: Text {
     @nulls.has(name)
