@@ -33,8 +33,10 @@
   have rows from the step after it's created.
 - A query that the database may reject is reported. It writes nothing if every call is rejected. One
   that may write null to a required column still writes on its other calls, and can spoil a copy.
-- A query that writes several copies is taken to give them the same value, and copies that both have
-  a default to have the same one. If an insert names no copy, the oldest copy's value is the right one.
+- A query that writes several copies is taken to give them the same value, unless only some have `?`.
+  Those may get null while the others get a value, so they're stale, if they aren't required.
+- Copies that both have a default are taken to have the same one. If an insert names no copy, the
+  oldest copy's value is the right one.
 - Having no live version is allowed, as in a maintenance window.
 - A rollback may begin in a broken stage, but not pass through one or end in one. With `undo` blocks
   it may leave new tables and columns, and changed constraints and defaults, in place.

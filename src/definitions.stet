@@ -19,14 +19,27 @@ pub spec fn leaves_null(query: Query, name: Text, column: Column) -> Bool {
     or omits(query, name, column)
 }
 
-// The query writes another copy of the column's data, and not this one. Or it inserts a row without
-// this one, whose default then differs from that of the oldest copy.
 pub spec fn leaves_stale(
   query: Query,
   name: Text,
   column: Column,
   columns: Map<Text, Column>,
 ) -> Bool {
+  skips(query, name, column, columns) or blanks_alone(query, name, column, columns)
+}
+
+// The query may store a null in this copy, on a call that gives another copy a value.
+spec fn blanks_alone(query: Query, name: Text, column: Column, columns: Map<Text, Column>) -> Bool {
+  not column.is_required and leaves_null(query, name, column) and any other_name, other in columns {
+    other.origin == column.origin
+      and sets(query, other_name)
+      and not leaves_null(query, other_name, other)
+  }
+}
+
+// The query writes another copy of the column's data, and not this one. Or it inserts a row without
+// this one, whose default then differs from that of the oldest copy.
+spec fn skips(query: Query, name: Text, column: Column, columns: Map<Text, Column>) -> Bool {
   not sets(query, name) and any other_name, other in columns {
     other.origin == column.origin
       and (sets(query, other_name)

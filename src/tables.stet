@@ -1,5 +1,7 @@
 // What's known about one table: which columns exist, which may have nulls, and which may be stale.
-import ./definitions { accounts_for, leaves_null, leaves_stale, omits, remembers }
+part proofs/tables
+
+import ./definitions { accounts_for, is_oldest, leaves_null, leaves_stale, omits, remembers }
 import ./effects { are_copies, can_alter, can_declare, is_altered, is_created, is_found }
 import ./syntax { Alteration, ColumnDeclaration, Query }
 
@@ -180,6 +182,7 @@ pub fn Table.expose_to(edit self, query: Query) {
         or (@columns.get(name) is some(column) and leaves_stale(query, name, column, @columns)))
   }
 
+  proof disagreement_is_stale(query, @columns)
   for name, column in @columns {
     if not column.is_required and may_leave_null(query, name, column) and not @nulls.has(name) {
       @nulls[name] = :writer(query.name)
@@ -207,7 +210,17 @@ pub fn is_omitted(query: Query, name: Text, column: Column) -> Bool {
 fn may_leave_stale(query: Query, name: Text, column: Column, columns: Map<Text, Column>) -> Bool {
   claim result == leaves_stale(query, name, column, columns)
 
-  if query.writes_to(name) { return false }
+  // The database rejects a call that would give a required column null.
+  if query.writes_to(name) {
+    return not column.is_required
+      and may_leave_null(query, name, column)
+      and columns.any(
+        (other_name, other) => other.origin == column.origin
+          and query.writes_to(other_name)
+          and not may_leave_null(query, other_name, other)
+      )
+  }
+
   for other_name, other in columns {
     if other.origin != column.origin { continue }
     if query.writes_to(other_name) { return true }

@@ -97,6 +97,16 @@ test "writing one copy leaves the others stale, in either direction" {
   expect spoiled(columns, "update t set other") == ("", "")
 }
 
+test "a copy that may be given null is stale, unless the others may be too" {
+  columns = "a filled; b copy of a filled synced; c copy of a required synced"
+  expect spoiled(columns, "update t set a, b?, c") == ("b", "b")
+  expect spoiled(columns, "insert into t (a?, b, c)") == ("a", "a")
+  expect spoiled(columns, "update t set a?, b?, c?") == ("a b", "")
+
+  // The calls that would give it null are rejected.
+  expect spoiled(columns, "update t set a, b, c?") == ("", "")
+}
+
 test "copies that an insert leaves out agree only if their defaults do" {
   expect spoiled("a; b copy of a synced", "insert into t ()").1 == ""
   expect spoiled("a default; b copy of a synced default", "insert into t ()").1 == ""
