@@ -141,3 +141,11 @@ test "a word that isn't in the language is never taken for one that is" {
   expect error_in(`plan from v1 { rename t.a to b }`)
     == "in:1: expected 'table' or 'column', but found 't'"
 }
+
+test "a comment doesn't swallow the line after a carriage return" {
+  [:plan(plan)] = parse("in", "plan from v1 \{\n# Unused.\rdrop column t.a\n}") else {
+    panic("expected one plan")
+  }
+
+  expect plan.steps.map(step => "{step.at}: {step.action}") == ["in:3: drop column t.a"]
+}
