@@ -1,4 +1,5 @@
 import ./helpers { query_of, step_of }
+import ./samples { Dice }
 
 fn error_in(text: Str) -> Text {
   _ = parse("in", text) catch e { return "{e}" }
@@ -148,4 +149,18 @@ test "a comment doesn't swallow the line after a carriage return" {
   }
 
   expect plan.steps.map(step => "{step.at}: {step.action}") == ["in:3: drop column t.a"]
+}
+
+test "comments, blanks and the kind of line break change nothing, not even a line number" {
+  var dice = Dice(each(0, 1))
+  trailers = ["", " \t", "#", " # drop table t; } \{ é"]
+  for _ in 0..200 {
+    plain = dice.release().text
+    var dressed = ""
+    for line in plain.lines() {
+      dressed += "{line}{trailers[dice.below(4)]}{["\n", "\r\n", "\r"][dice.below(3)]}"
+    }
+
+    expect (parse("in", dressed), dressed) == (parse("in", plain), dressed)
+  }
 }
