@@ -44,4 +44,5 @@
   added again, its data counts as lost, unless one of its copies is current.
 - The last step that permits rollback is the one before the first that doesn't. Later steps that
   permit it again are listed apart.
+- A line break is LF, CR LF or CR, and any of them ends a comment.
 - Names are ASCII letters, digits and `_`, and case matters. A version's may also have `.` and `-`.

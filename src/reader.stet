@@ -3,7 +3,8 @@
 import scan
 import ./syntax { InputError, Location }
 
-const blanks = ascii_set(" \t\r")
+const blanks = ascii_set(" \t")
+const line_breaks = ascii_set("\r\n")
 const name_bytes = ascii_set_where(c => c is 'a'..='z' | 'A'..='Z' | '0'..='9' | '_')
 const version_bytes = ascii_set_where(c => name_bytes.has(c) or c is '.' | '-')
 
@@ -24,7 +25,7 @@ pub fn Reader.unexpected(self, wanted: Str) -> InputError {
   word = @next_word()
   found: Text = match @scanner.peek() {
     none => "the end of the file"
-    some('\n') => "the end of the line"
+    some('\r' | '\n') => "the end of the line"
     some(char) => if word.is_empty() { "'{char}'" } else { "'{word}'" }
   }
 
@@ -81,7 +82,7 @@ pub fn Reader.whole_file<T: Owned>(
 }
 
 pub fn Reader.is_at_statement_end(self) -> Bool {
-  @is_at_block_end() or @scanner.peek() is some('\n' | ';')
+  @is_at_block_end() or @scanner.peek() is some('\r' | '\n' | ';')
 }
 
 fn Reader.is_at_block_end(self) -> Bool { @scanner.peek() is none | some('}') }
@@ -109,12 +110,12 @@ fn Reader.word(edit self, allowed: AsciiSet, kind: Str) -> Text {
 }
 
 fn Reader.eat_line_break(edit self) -> Bool {
-  if not @eat("\n") { return false }
+  if not (@eat("\r\n") or @eat("\r") or @eat("\n")) { return false }
   @line += 1
   true
 }
 
 fn Reader.skip_blanks(edit self) {
   @scanner.skip_while(blanks)
-  if @scanner.eat("#") { _ = @scanner.eat_until('\n') }
+  if @scanner.eat("#") { _ = @scanner.eat_until_one_of(line_breaks) }
 }
