@@ -164,3 +164,9 @@ test "comments, blanks and the kind of line break change nothing, not even a lin
     expect (parse("in", dressed), dressed) == (parse("in", plain), dressed)
   }
 }
+
+test "a select may begin with a column that's named from" {
+  expect query_of("select from, to from mail").reads
+    == [read_of("mail", "from"), read_of("mail", "to")]
+  expect query_of("select from from mail").reads == [read_of("mail", "from")]
+}
