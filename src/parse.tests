@@ -170,3 +170,42 @@ test "a select may begin with a column that's named from" {
     == [read_of("mail", "from"), read_of("mail", "to")]
   expect query_of("select from from mail").reads == [read_of("mail", "from")]
 }
+
+const keywords: List<Text> = `
+  table version plan required default filled copy of synced extends remove select from insert into
+  update set delete where undo deploy retire create add drop rename backfill require relax column to
+  `.words()
+  .map(word => "{word}")
+
+test "any keyword can name a table or a column, wherever a query or a step has one" {
+  t = each(keywords)
+  for c in keywords {
+    (read, write) = (read_of(t, c), Write { column: c, may_be_null: false })
+    queries: List<(Text, List<Read>, List<Write>)> = [
+      ("select from {t}", [], []),
+      ("select from {t} where {c}", [read], []),
+      ("select {c} from {t}", [read], []),
+      ("select {c}? from {t}", [read_of(t, c, true)], []),
+      ("select {c} from {t} where {c}", [read, read], []),
+      ("select {c}, {c} from {t}", [read, read], []),
+      ("select {t}.{c} from {t}", [read], []),
+      ("insert into {t} ({c})", [], [write]),
+      ("update {t} set {c} where {c}", [read], [write]),
+      ("delete from {t} where {c}", [read], []),
+    ]
+    for (text, reads, writes) in queries {
+      query = query_of(text)
+      expect (text, query.table_name, query.reads, query.writes) == (text, t, reads, writes)
+    }
+
+    steps = [
+      "rename table {t} to {c}",
+      "add column {t}.{c} copy of {c} default",
+      "rename column {t}.{c} to {c}",
+      "drop default {t}.{c}",
+      "backfill {t}.{c}",
+      "backfill {t}.{c} from {c}",
+    ]
+    for text in steps { expect "{step_of("{text} undo \{}").action}" == text }
+  }
+}
