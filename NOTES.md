@@ -46,3 +46,4 @@
   permit it again are listed apart.
 - A line break is LF, CR LF or CR, and any of them ends a comment.
 - Names are ASCII letters, digits and `_`, and case matters. A version's may also have `.` and `-`.
+  No keyword is reserved.

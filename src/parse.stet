@@ -72,14 +72,8 @@ fn parse_version_entry(edit reader: Reader) -> VersionEntry {
 
 fn parse_query(edit reader: Reader, name: Str, at: Location) -> Query {
   if reader.eat("select") {
-    var selected = List<Mention>()
-    if not reader.eat("from") {
-      selected = reader.list(parse_mention)
-      reader.demand("from")
-    }
-
-    table_name = reader.name("table")
-    reads = as_reads(selected + parse_where(edit reader), table_name)
+    has_columns = not reader.is_at("from") or reads_as_columns(reader)
+    (table_name, reads) = parse_select(edit reader, has_columns)
     Query { name, verb: :select, table_name, reads, at }
   } else if reader.eat("insert") {
     reader.demand("into")
@@ -106,6 +100,22 @@ fn parse_query(edit reader: Reader, name: Str, at: Location) -> Query {
   } else {
     fail reader.unexpected("'select', 'insert', 'update' or 'delete'")
   }
+}
+
+// Returns the table, and all that's read.
+fn parse_select(edit reader: Reader, has_columns: Bool) -> (Text, List<Read>) {
+  selected: List<Mention> = if has_columns { reader.list(parse_mention) } else { [] }
+  reader.demand("from")
+  table_name = reader.name("table")
+  reads = as_reads(selected + parse_where(edit reader), table_name)
+  (table_name, reads)
+}
+
+// Tells `select from, to from mail` from `select from mail`, which counts rows.
+fn reads_as_columns(reader: Reader) -> Bool {
+  var ahead = copy reader
+  _ = parse_select(edit ahead, has_columns: true) catch _ { return false }
+  ahead.is_at_statement_end()
 }
 
 // A read as it's written. Its table is the query's own unless it names another.

@@ -32,6 +32,8 @@ pub fn Reader.unexpected(self, wanted: Str) -> InputError {
   @error("expected {wanted}, but found {found}")
 }
 
+pub fn Reader.is_at(self, keyword: Str) -> Bool { @next_word() == keyword }
+
 // Consumes a keyword or a punctuation mark if it comes next.
 pub fn Reader.eat(edit self, token: Str) -> Bool {
   word = @next_word()
