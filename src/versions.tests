@@ -1,3 +1,4 @@
+import sim
 import ./helpers { versions_of }
 
 fn error_in(text: Str) -> Text {
@@ -25,4 +26,22 @@ test "versions that don't add up are refused" {
   expect error_in(`version a { remove q }`) == "in:1: version a inherits no query q"
   expect error_in(`version a { q: select from t; q: delete from t }`)
     == "in:1: version a names the query q twice"
+}
+
+// Returns the bytes that it takes to read 100 versions, each of which inherits 100 queries.
+fn cost_of_history(query: Str) -> Int {
+  queries = List.filled_by(100, number => "q{number}: {query}")
+  heirs = List.filled_by(100, number => "version v{number + 1} extends v{number} \{}")
+  first = "version v0 \{ {queries.join("; ")} }\n"
+  cost_of(first + heirs.join("\n")) - cost_of(first)
+}
+
+fn cost_of(text: Str) -> Int {
+  sim.bytes_allocated(() => { _ = versions_of(text) })
+}
+
+fn column_list(count: Int) -> Text { List.filled_by(count, number => "column{number}").join(", ") }
+
+test "a long history of versions takes little memory" {
+  expect cost_of_history("select {column_list(12)} from t where id") <= 3_000_000
 }
