@@ -45,3 +45,14 @@ fn column_list(count: Int) -> Text { List.filled_by(count, number => "column{num
 test "a long history of versions takes little memory" {
   expect cost_of_history("select {column_list(12)} from t where id") <= 3_000_000
 }
+
+test "what it costs to inherit a query doesn't depend on the query" {
+  columns = column_list(each(2, 50))
+  query = each(
+    "select {columns} from t",
+    "insert into t ({columns})",
+    "update t set {columns} where {columns}",
+    "delete from {"t".repeat(500)}",
+  )
+  expect cost_of_history(query) == cost_of_history("select from t")
+}
