@@ -23,7 +23,7 @@ pub type Refusal =
   | table_exists(Text)
   | by_table(table_name: Text, tables.Refusal)
 
-pub data QueryFault { query: Text, at: Location, fault: Fault }
+pub data QueryFault { version: Text, query: Text, at: Location, fault: Fault }
 
 pub type Database {
   pub readonly schema: Map<Text, Table>,
@@ -147,20 +147,22 @@ pub spec fn Database.is_healthy(self) -> Bool {
 
 // The faults name each live query that isn't valid, and no other.
 pub spec fn Database.is_described_by(self, faults: [QueryFault]) -> Bool {
-  (every _, version in @live {
+  (every name, version in @live {
     every query in version.queries {
-      is_valid(query, @schema) or any found in faults { is_about(found, query) }
+      is_valid(query, @schema) or any found in faults { is_about(found, name, query) }
     }
   })
     and every found in faults {
-      any _, version in @live {
-        any query in version.queries { is_about(found, query) and not is_valid(query, @schema) }
+      any name, version in @live {
+        any query in version.queries {
+          is_about(found, name, query) and not is_valid(query, @schema)
+        }
       }
     }
 }
 
-pub spec fn is_about(found: QueryFault, query: Query) -> Bool {
-  found.query == query.name and found.at == query.at
+pub spec fn is_about(found: QueryFault, version: Text, query: Query) -> Bool {
+  found.version == version and found.query == query.name and found.at == query.at
 }
 
 pub fn Database.faults(self) -> List<QueryFault> {
@@ -168,23 +170,29 @@ pub fn Database.faults(self) -> List<QueryFault> {
   claim @is_described_by(result)
 
   var found = List<QueryFault>()
-  for _, version in @live { found += faults_in(version.queries, @schema) }
+  for name, version in @live { found += faults_in(name, version.queries, @schema) }
   found
 }
 
-fn faults_in(queries: [Query], schema: Map<Text, Table>) -> List<QueryFault> {
+fn faults_in(
+  version: Text,
+  queries: [Frozen<Query>],
+  schema: Map<Text, Table>,
+) -> List<QueryFault> {
   claim every query in queries {
-    is_valid(query, schema) or any listed in result { is_about(listed, query) }
+    is_valid(query, schema) or any listed in result { is_about(listed, version, query) }
   }
 
   claim every listed in result {
-    any query in queries { is_about(listed, query) and not is_valid(query, schema) }
+    any query in queries {
+      is_about(listed, version, query) and not is_valid(query, schema)
+    }
   }
 
   var found = List<QueryFault>()
   for query in queries {
     found += faults_of(query, schema)
-      .map(fault => QueryFault { query: query.name, at: query.at, fault })
+      .map(fault => QueryFault { version, query: query.name, at: query.at, fault })
   }
 
   found
@@ -195,7 +203,7 @@ fn expose_to_writers(edit schema: Map<Text, Table>, live: Versions) {
   claim is_exposed(old schema, live, schema)
   claim accounts_for_writers(schema, live)
 
-  for _, version in live {
+  for version_name, version in live {
     invariant only_spoils(old schema, schema)
     invariant every table_name, was in old schema {
       every name: Text {
@@ -213,28 +221,30 @@ fn expose_to_writers(edit schema: Map<Text, Table>, live: Versions) {
     }
 
     proof marks_dont_matter(old schema, schema, version.queries)
-    expose_to_all(edit schema, version.queries)
+    expose_to_all(edit schema, version_name, version.queries)
   }
 
   proof exposure_accounts(old schema, live, schema)
 }
 
-fn expose_to_all(edit schema: Map<Text, Table>, queries: [Query]) {
+fn expose_to_all(edit schema: Map<Text, Table>, version: Str, queries: [Frozen<Query>]) {
   claim have_run(old schema, queries, schema)
 
   for at, query in queries {
     invariant have_run(old schema, queries[..at], schema)
 
     proof marks_dont_matter(old schema, schema, [query])
-    expose_to(edit schema, query)
+    expose_to(edit schema, version, query)
   }
 }
 
 // A query that the database always rejects writes nothing.
-fn expose_to(edit schema: Map<Text, Table>, query: Query) {
+fn expose_to(edit schema: Map<Text, Table>, version: Str, query: Frozen<Query>) {
   claim have_run(old schema, [query], schema)
   claim if may_run(query, old schema) { accounts_for(schema[query.table_name], query) }
 
   is_writer = query.verb == :insert or not query.writes.is_empty()
-  if is_writer and may_go_through(query, schema) { schema[query.table_name].expose_to(query) }
+  if is_writer and may_go_through(query, schema) {
+    schema[query.table_name].expose_to(version, query)
+  }
 }

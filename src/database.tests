@@ -22,12 +22,12 @@ test "a backfill doesn't count while an old writer is live, or once it's retired
   database.run(["deploy both", "backfill t.b from a"])
   expect database.run(["require t.b"]) fails Refusal.by_table(
     "t",
-    :has_nulls("b", :writer("old/add")),
+    :has_nulls("b", :writer("old", "add")),
   )
   database.run(["retire old"])
   expect database.run(["require t.b"]) fails Refusal.by_table(
     "t",
-    :has_nulls("b", :writer("old/add")),
+    :has_nulls("b", :writer("old", "add")),
   )
   database.run(["backfill t.b from a", "require t.b"])
   expect database.faults().is_empty()
@@ -38,19 +38,19 @@ test "bringing an old writer back undoes a backfill" {
   database.run(["deploy both", "retire old", "backfill t.b from a"])
   expect database.schema["t"].stale.is_empty()
   database.run(["deploy old", "retire old"])
-  expect database.schema["t"].stale["b"] == :writer("old/add")
+  expect database.schema["t"].stale["b"] == :writer("old", "add")
 }
 
 test "the faults of every live version are found" {
   var database = with_new_copy()
   database.run(["relax t.a", "deploy new"])
-  expect database.faults().map(found => found.query) == ["old/show", "new/show"]
+  expect database.faults().map(found => "{found.version}/{found.query}") == ["old/show", "new/show"]
 }
 
 test "an insert that's always rejected spoils nothing" {
   var database = with_new_copy()
   database.run(["deploy new"])
-  expect database.faults().map(found => found.query) == ["new/add", "new/show"]
+  expect database.faults().map(found => "{found.version}/{found.query}") == ["new/add", "new/show"]
 }
 
 test "steps that name the wrong thing are refused" {
@@ -68,6 +68,6 @@ test "steps that name the wrong thing are refused" {
 test "a copy that may get null where another gets a value can't be read, or take its place" {
   var database = with_new_copy()
   database.run(["deploy best_effort", "retire old", "backfill t.b from a"])
-  expect database.faults().map(found => found.query) == ["best_effort/show"]
+  expect database.faults().map(found => "{found.version}/{found.query}") == ["best_effort/show"]
   expect database.run(["drop column t.a"]) fails Refusal.by_table("t", :last_current_copy("a"))
 }

@@ -180,7 +180,7 @@ pub spec fn is_deployed(was: Versions, action: Action, declared: Versions, now: 
 
 // Some call of one of the queries goes through, and stores a null in this column.
 pub spec fn writes_null(
-  queries: [Query],
+  queries: [Frozen<Query>],
   schema: Map<Text, Table>,
   table_name: Text,
   name: Text,
@@ -196,7 +196,7 @@ pub spec fn writes_null(
 
 // Some call of one of the queries goes through, and leaves this copy behind.
 pub spec fn outdates(
-  queries: [Query],
+  queries: [Frozen<Query>],
   schema: Map<Text, Table>,
   table_name: Text,
   name: Text,
@@ -210,7 +210,11 @@ pub spec fn outdates(
 }
 
 // The queries have run. A column is marked exactly if it was before, or one of them spoils it.
-pub spec fn have_run(before: Map<Text, Table>, queries: [Query], after: Map<Text, Table>) -> Bool {
+pub spec fn have_run(
+  before: Map<Text, Table>,
+  queries: [Frozen<Query>],
+  after: Map<Text, Table>,
+) -> Bool {
   only_spoils(before, after) and every table_name, was in before {
     every name: Text {
       now = after[table_name]

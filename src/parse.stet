@@ -65,7 +65,7 @@ fn parse_version(edit reader: Reader) -> VersionDeclaration {
 fn parse_version_entry(edit reader: Reader) -> VersionEntry {
   at = reader.location()
   name = reader.name("query")
-  if reader.eat(":") { return :query(parse_query(edit reader, name, at)) }
+  if reader.eat(":") { return :query(Frozen.of(parse_query(edit reader, name, at))) }
   if name == "remove" { return :remove(reader.name("query"), at) }
   fail reader.unexpected("':' after the query's name")
 }

@@ -16,7 +16,7 @@ test "declarations may come in any order, and the starting versions are at work 
     )
   )
   expect assembled.start.live.keys() == ["v1", "v2"] and assembled.steps.size == 1
-  expect assembled.start.schema["t"].nulls["a"] == :writer("v1/add")
+  expect assembled.start.schema["t"].nulls["a"] == :writer("v1", "add")
 }
 
 test "there has to be one plan, and a start that makes sense" {

@@ -21,7 +21,7 @@ fn Review.findings(self, number: Int) -> Findings {
 
   Findings {
     is_refused: stage.refusal is not none,
-    bad_queries: Set.of(stage.faults.map(found => found.query)),
+    bad_queries: Set.of(stage.faults.map(found => "{found.version}/{found.query}")),
     nulls,
     stale,
     permits_rollback: number == 0 or @obstacles[number - 1] is none,

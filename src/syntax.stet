@@ -65,7 +65,7 @@ pub fn Query.writes_to(self, column: Str) -> Bool { @writes.any(write => write.c
 
 // A version has its base's queries, except those that it removes or declares again.
 pub data VersionDeclaration { name: Text, base: Text?, entries: List<VersionEntry>, at: Location }
-pub type VersionEntry = query(Query) | remove(name: Text, at: Location)
+pub type VersionEntry = query(Frozen<Query>) | remove(name: Text, at: Location)
 
 pub data Plan { starting_versions: List<Text>, steps: List<Step>, at: Location }
 

@@ -13,7 +13,7 @@ pub data Column { id: Int, origin: Int, is_required: Bool, has_default: Bool }
 pub type Cause =
   | from_the_start
   | never_backfilled
-  | writer(query: Text)
+  | writer(version: Text, query: Text)
   | nulls_in_source(source: Text)
   | filled_alone(other_copy: Text)
 
@@ -150,7 +150,7 @@ pub fn Table.alter(edit self, alteration: Alteration) {
 }
 
 // Records what a query of this table may do to its rows.
-pub fn Table.expose_to(edit self, query: Query) {
+pub fn Table.expose_to(edit self, version: Str, query: Query) {
   claim identical(@columns, old @columns) and @id == old @id
   claim @next_column_id == old @next_column_id
   claim accounts_for(self, query)
@@ -185,11 +185,11 @@ pub fn Table.expose_to(edit self, query: Query) {
   proof disagreement_is_stale(query, @columns)
   for name, column in @columns {
     if not column.is_required and may_leave_null(query, name, column) and not @nulls.has(name) {
-      @nulls[name] = :writer(query.name)
+      @nulls[name] = :writer(version, query.name)
     }
 
     if may_leave_stale(query, name, column, @columns) and not @stale.has(name) {
-      @stale[name] = :writer(query.name)
+      @stale[name] = :writer(version, query.name)
     }
   }
 }

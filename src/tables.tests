@@ -71,12 +71,12 @@ test "a renamed column keeps its state and its copies" {
 // Returns the columns that the query may leave null, and those that it may leave stale.
 fn spoiled(columns: Str, query: Str) -> (Text, Text) {
   var t = table_of(columns)
-  t.expose_to(query_of(query))
+  t.expose_to("v", query_of(query))
   (blamed_on_writer(t.nulls), blamed_on_writer(t.stale))
 }
 
 fn blamed_on_writer(causes: Map<Text, Cause>) -> Text {
-  causes.filter((_, cause) => cause == :writer("q")).keys().join(" ")
+  causes.filter((_, cause) => cause == :writer("v", "q")).keys().join(" ")
 }
 
 test "a writer leaves nulls by writing one, or by inserting a row without the column" {

@@ -1,12 +1,12 @@
 // Works out each version's full list of queries.
 import ./syntax { InputError, Query, VersionDeclaration, VersionEntry }
 
-// Each query's name begins with the version's, as in "v1/sign_up".
-pub data Version { queries: List<Query> }
+// The versions that inherit a query all share it, since a team may have thousands of them.
+pub data Version { queries: List<Frozen<Query>> }
 pub type Versions = Map<Text, Frozen<Version>>
 
 // A version's queries, by the names that they're declared with.
-pub type Queries = Map<Text, Query>
+pub type Queries = Map<Text, Frozen<Query>>
 
 pub spec fn mentions(entries: [VersionEntry], name: Text) -> Bool {
   any entry in entries {
@@ -38,13 +38,6 @@ pub spec fn is_resolved(declared: VersionDeclaration, resolved: Map<Text, Querie
   }
 }
 
-// The version has just these queries, though it has renamed them.
-pub spec fn lists(version: Version, queries: Queries) -> Bool {
-  version.queries.size == queries.size and every at, listed in version.queries {
-    Query { ..listed, name: "" } == Query { ..queries.values()[at], name: "" }
-  }
-}
-
 pub spec fn are_versions_of(versions: Versions, declarations: [VersionDeclaration]) -> Bool {
   any resolved: Map<Text, Queries> {
     (every declared in declarations { is_resolved(declared, resolved) })
@@ -52,7 +45,7 @@ pub spec fn are_versions_of(versions: Versions, declarations: [VersionDeclaratio
         any declared in declarations { declared.name == name }
       })
       and every name, queries in resolved {
-        versions.get(name) is some(version) and lists(version, queries)
+        versions.get(name) is some(version) and version.queries == queries.values()
       }
   }
 }
@@ -65,10 +58,11 @@ pub fn resolve(declarations: [VersionDeclaration]) -> Versions {
   for name, queries in resolved {
     invariant every done, _ in versions { resolved.has(done) }
     invariant every done, its_queries in resolved {
-      _rest.has(done) or (versions.get(done) is some(version) and lists(version, its_queries))
+      _rest.has(done)
+        or (versions.get(done) is some(version) and version.queries == its_queries.values())
     }
 
-    versions[name] = Frozen.of(as_version(name, queries))
+    versions[name] = Frozen.of(Version { queries: queries.values() })
   }
 
   prove every declared in declarations { is_resolved(declared, resolved) }
@@ -185,10 +179,4 @@ fn with_entries(take inherited: Queries, declared: VersionDeclaration) -> Querie
   }
 
   queries
-}
-
-fn as_version(version: Str, queries: Queries) -> Version {
-  claim lists(result, queries)
-
-  Version { queries: queries.map((name, query) => Query { ..query, name: "{version}/{name}" }) }
 }

@@ -13,7 +13,10 @@ test "a version inherits what it doesn't replace or remove, in whatever order th
     version v2 extends v1 { b: select from two; c: select from two }
     `)
   listed = ["v1", "v2", "v3"].map(
-    name => found[name].queries.map(query => "{query.name}:{query.table_name}").sorted().join(" ")
+    name => found[name].queries
+      .map(query => "{name}/{query.name}:{query.table_name}")
+      .sorted()
+      .join(" ")
   )
   expect listed == ["v1/a:one v1/b:one", "v2/a:one v2/b:two v2/c:two", "v3/b:two v3/c:two"]
 }

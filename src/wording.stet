@@ -5,7 +5,9 @@ import ./rollback { Obstacle }
 import ./syntax { Action }
 import ./tables { Cause, Table }
 
-pub fn query_fault(found: database.QueryFault) -> Text { "{found.query} {fault(found.fault)}" }
+pub fn query_fault(found: database.QueryFault) -> Text {
+  "{found.version}/{found.query} {fault(found.fault)}"
+}
 
 fn fault(found: Fault) -> Text {
   match found {
@@ -74,7 +76,7 @@ fn explanation(cause: Cause, attribute: Str) -> Text {
   match cause {
     :from_the_start => "not declared {attribute}"
     :never_backfilled => "not backfilled yet"
-    :writer(query) => "{query} doesn't keep it {attribute}"
+    :writer(version, query) => "{version}/{query} doesn't keep it {attribute}"
     :nulls_in_source(source) => "copied from {source}, which had nulls"
     :filled_alone(other) => "{other} was backfilled without it"
   }

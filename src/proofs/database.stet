@@ -2,7 +2,11 @@
 part of database
 
 // What a query spoils depends on the columns alone.
-proof fn marks_dont_matter(before: Map<Text, Table>, after: Map<Text, Table>, queries: [Query]) {
+proof fn marks_dont_matter(
+  before: Map<Text, Table>,
+  after: Map<Text, Table>,
+  queries: [Frozen<Query>],
+) {
   require only_spoils(before, after)
   claim every query in queries { may_run(query, before) == may_run(query, after) }
   claim every table_name: Text {
