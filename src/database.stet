@@ -36,6 +36,11 @@ pub type Database {
   // So a table that's created is never taken for one that was dropped.
   claim every _, owner in @schema { owner.id < @next_table_id }
 
+  // Nor is one table taken for another, if a rollback leaves it under the other's name.
+  claim every name, owner in @schema {
+    every other_name, other in @schema { name == other_name or owner.id != other.id }
+  }
+
 pub fn Database.new() -> Database { Database { schema: Map(), live: Map(), next_table_id: 0 } }
 
 // Adds a table that was there before the plan. The starting versions are deployed after the last
