@@ -8,6 +8,17 @@
   reported separately, and an `undo` block that doesn't work only costs the rollback.
 - Can a copy be in another table, be made from several columns, or be kept up by a trigger? Decided:
   no. A copy mirrors one column of its own table, and only queries and backfills write it.
+- Does `set name, full_name?` keep full_name current? Decided: no, since a row may get a name and no
+  full name. The alternative is to trust that the null is meant, and call more plans safe.
+- Should a column be droppable when every copy of it is stale? For now it is. So a plan that never
+  backfills a copy, deploys a version that writes only that, and drops the original is safe if nothing
+  reads the copy, though the old data is gone. Refusing it would leave no way to drop such columns.
+- Does a step that's refused permit rollback? For now it's skipped, so a refused `drop column` can be
+  named as the last step that does. A real database would drop the column. The plan is unsafe anyway.
+- Should a new table count as empty until something can insert into it? For now it doesn't, so after
+  `create table` and `add column`, a read of that column is reported until it's backfilled.
+- Should a starting column that a rollback adds again count as the oldest copy? For now it doesn't. So
+  if the old version relies on its default, the rollback is refused unless its copy has a default too.
 
 ## Rules that must always hold
 1. A plan is called safe only if every query of every version that may be live works at every step.
@@ -17,7 +28,7 @@
 4. A column can't be made required before it's complete.
 5. A step is said to permit rollback only if every query works at every stage of the way back, and
    the starting versions get their data back.
-6. A query that's sure to work isn't reported.
+6. A query that's sure to work, on the assumptions below, isn't reported.
 
 ## Other rules
 - A refused step makes the plan unsafe and changes nothing. Checking goes on, and a rollback skips it.
