@@ -100,9 +100,7 @@ fn deploy_all(edit start: Database, names: [Text], declared: Versions) {
     are_just(start.live, names, declared) and is_exposed(old start.schema, start.live, start.schema)
   }
 
-  for at, name in names {
-    invariant are_just(start.live, names[..at], declared)
-
+  for name in names {
     // However many are deployed so far, it's as if they had all been deployed at once.
     invariant is_exposed(old start.schema, start.live, start.schema)
 
