@@ -165,6 +165,15 @@ pub spec fn has_current_copy(owner: Table, column: Column) -> Bool {
   any name, other in owner.columns { other.origin == column.origin and not owner.stale.has(name) }
 }
 
+// A column is gone, and all that's left of its data is in stale copies.
+pub spec fn strands_data(was: Table, now: Table) -> Bool {
+  any _, gone in was.columns {
+    (every _, left in now.columns { left.id != gone.id })
+      and (any _, left in now.columns { left.origin == gone.origin })
+      and not has_current_copy(now, gone)
+  }
+}
+
 pub spec fn restores(end: Map<Text, Table>, start: Map<Text, Table>) -> Bool {
   every table_name, was in start {
     every name, _ in was.columns {

@@ -68,9 +68,7 @@ pub fn Table.after(self, change: Change, serial: Int) -> Table? {
     :drop(name) => {
       at = try @find(name)
       others = @group(at).filter(other => other != at)
-      if not @is_stale(at) and others.size > 0 and others.all(other => @is_stale(other)) {
-        return none
-      }
+      if others.size > 0 and others.all(other => @is_stale(other)) { return none }
 
       _ = next.columns.remove(at)
       next.rows = @changed_rows(row => { _ = row.remove(at) })

@@ -1,7 +1,9 @@
 // What's known about one table: which columns exist, which may have nulls, and which may be stale.
 part proofs/tables
 
-import ./definitions { accounts_for, is_oldest, leaves_null, leaves_stale, omits, remembers }
+import ./definitions {
+  accounts_for, is_oldest, leaves_null, leaves_stale, omits, remembers, strands_data,
+}
 import ./effects { are_copies, can_alter, can_declare, is_altered, is_created, is_found }
 import ./syntax { Alteration, ColumnDeclaration, Query }
 
@@ -46,6 +48,9 @@ pub type Table {
   claim every name, column in @columns {
     every other_name, other in @columns { name == other_name or column.id != other.id }
   }
+
+  // Nothing that's done to a table takes a column away and leaves only stale copies of it.
+  claim every method { not strands_data(old self, self) }
 
 // A table that has rows already, which are only as good as its declaration says.
 pub fn Table.existing(id: Int, columns: [ColumnDeclaration]) -> Table {
