@@ -10,9 +10,10 @@
   no. A copy mirrors one column of its own table, and only queries and backfills write it.
 - Does `set name, full_name?` keep full_name current? Decided: no, since a row may get a name and no
   full name. The alternative is to trust that the null is meant, and call more plans safe.
-- Should a column be droppable when every copy of it is stale? For now it is. So a plan that never
-  backfills a copy, deploys a version that writes only that, and drops the original is safe if nothing
-  reads the copy, though the old data is gone. Refusing it would leave no way to drop such columns.
+- Does rule 7 cover what live queries do after the drop? For now it doesn't. Dropping the oldest of
+  three copies makes the next one's default the right one. If that one is stale, and the current one's
+  default differs, a live insert that names neither then leaves both stale. The drop is allowed, since
+  a copy had all the data. Neither copy can then be read, overwritten by a backfill or dropped.
 - Does a step that's refused permit rollback? For now it's skipped, so a refused `drop column` can be
   named as the last step that does. A real database would drop the column. The plan is unsafe anyway.
 - Should a new table count as empty until something can insert into it? For now it doesn't, so after
@@ -29,6 +30,8 @@
 5. A step is said to permit rollback only if every query works at every stage of the way back, and
    the starting versions get their data back.
 6. A query that's sure to work, on the assumptions below, isn't reported.
+7. No plan is called safe, and no rollback is permitted, if it drops a column and leaves only stale
+   copies of it.
 
 ## Other rules
 - A refused step makes the plan unsafe and changes nothing. Checking goes on, and a rollback skips it.
@@ -39,7 +42,8 @@
   nulls into a required column, or if it has no source and the column is stale. Filling a column's
   nulls makes its copies stale.
 - `synced` says nothing about nulls. A synced copy needs its own `filled`, even if its source has one.
-- Dropping the only current copy is refused while a stale one remains.
+- A column that has other copies can be dropped only while one of those is current, whether or not
+  it's stale itself. A table, or a column with no copies, can always be dropped.
 - A column can be added as required only if it has a default and isn't a copy. A table is taken to
   have rows from the step after it's created.
 - A query that the database may reject is reported. It writes nothing if every call is rejected. One

@@ -69,5 +69,18 @@ test "a copy that may get null where another gets a value can't be read, or take
   var database = with_new_copy()
   database.run(["deploy best_effort", "retire old", "backfill t.b from a"])
   expect database.faults().map(found => "{found.version}/{found.query}") == ["best_effort/show"]
-  expect database.run(["drop column t.a"]) fails Refusal.by_table("t", :last_current_copy("a"))
+  expect database.run(["drop column t.a"]) fails Refusal.by_table("t", :no_current_copy("a"))
+}
+
+test "a drop is judged by the copies as it finds them, and not as later inserts leave them" {
+  var database = Database()
+  database.run([
+    `create table t { a; x default; y copy of x; z copy of x default }`,
+    "deploy old",
+    "drop column t.x",
+  ])
+
+  // t.y is the oldest copy now, and t.z's default differs from it.
+  expect database.schema["t"].stale.keys() == ["y", "z"]
+  expect database.run(["drop column t.z"]) fails Refusal.by_table("t", :no_current_copy("z"))
 }

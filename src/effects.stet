@@ -21,9 +21,8 @@ pub spec fn are_copies(owner: Table, name: Text, other_name: Text) -> Bool {
     and column.origin == other.origin
 }
 
-spec fn is_last_current_copy(owner: Table, name: Text) -> Bool {
-  not owner.stale.has(name)
-    and (any other, _ in owner.columns { are_copies(owner, name, other) })
+spec fn has_only_stale_copies(owner: Table, name: Text) -> Bool {
+  (any other, _ in owner.columns { are_copies(owner, name, other) })
     and every other, _ in owner.columns {
       if are_copies(owner, name, other) { owner.stale.has(other) }
     }
@@ -34,7 +33,7 @@ pub spec fn can_alter(was: Table, alteration: Alteration) -> Bool {
     :add(added) => not was.columns.has(added.name)
       and (if added.copy_of is some(source) { was.columns.has(source) })
       and if added.is_required { added.has_default and added.copy_of is none }
-    :drop(name) => was.columns.has(name) and not is_last_current_copy(was, name)
+    :drop(name) => was.columns.has(name) and not has_only_stale_copies(was, name)
     :rename(name, new_name) => was.columns.has(name) and not was.columns.has(new_name)
     :make_required(name) => was.is_complete(name) and not was.requires(name)
     :relax(name) => was.requires(name)

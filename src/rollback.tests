@@ -82,9 +82,14 @@ test "a stale column can be replaced by an empty one only if a copy has its data
   expect outcome(`drop column split.b undo { add column split.b copy of a }`) == "yes"
 
   // The old rows' values are only in split.a, and the new ones' only in split.b.
-  expect outcome(`drop column split.a undo { add column split.a copy of b }`, from: "b_only")
+  expect outcome(`rename column split.a to c undo { add column split.a copy of b }`, from: "b_only")
     == "it doesn't bring back the data of split.a"
   expect outcome("rename column split.a to c", from: "b_only") == "yes"
+}
+
+test "a rollback can't drop a stale copy that was written in place of the original" {
+  expect outcome(`retire old; relax t.a undo {}; add column t.b copy of a; deploy new`)
+    == "undoing step 3, can't drop column t.b: t.b has data that its copies lack"
 }
 
 test "a rollback may leave a broken stage, but not pass through one or end in one" {

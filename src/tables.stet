@@ -28,7 +28,7 @@ pub type Refusal =
   | is_stale(column: Text, Cause)
   | not_a_copy(column: Text, source: Text)
   | needs_source(column: Text)
-  | last_current_copy(column: Text)
+  | no_current_copy(column: Text)
 
 pub type Table {
   pub readonly id: Int,  // It tells a table from a later one that has the same name.
@@ -284,10 +284,11 @@ fn Table.add(edit self, declared: ColumnDeclaration) {
   @declare(declared, nulls, stale)
 }
 
+// Even a stale column may have the only good value of some row, unless a copy is current.
 fn Table.drop_column(edit self, name: Str) {
   copies = @copies_of(@column(name))
-  if not @stale.has(name) and not copies.is_empty() and copies.all(other => @stale.has(other)) {
-    fail Refusal.last_current_copy(name)
+  if not copies.is_empty() and copies.all(other => @stale.has(other)) {
+    fail Refusal.no_current_copy(name)
   }
 
   @columns.swap_remove(name)

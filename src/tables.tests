@@ -54,10 +54,18 @@ test "filling one copy's nulls leaves the other behind" {
 
 test "the only current copy can't be dropped ahead of a stale one" {
   var t = table_of("a; b copy of a")
-  expect t.run("drop column t.a") fails Refusal.last_current_copy("a")
+  expect t.run("drop column t.a") fails Refusal.no_current_copy("a")
   t.run("drop column t.b")
   t.run("drop column t.a")
   expect t.columns.is_empty() and t.nulls.is_empty() and t.stale.is_empty()
+}
+
+test "a stale column can be dropped only while one of its copies is current" {
+  var t = table_of("a; b copy of a; c copy of b; d copy of c; other")
+  t.run("drop column t.d")
+  t.expose_to("v", query_of("update t set b"))
+  name = each("a", "b", "c")
+  expect t.run("drop column t.{name}") fails Refusal.no_current_copy(name)
 }
 
 test "a renamed column keeps its state and its copies" {

@@ -56,7 +56,7 @@ fn table_refusal(name: Str, reason: tables.Refusal) -> Text {
     :is_stale(column, cause) => "{name}.{column} {is_stale(cause)}"
     :not_a_copy(column, source) => "{name}.{column} isn't declared as a copy of {source}"
     :needs_source(column) => "{name}.{column} is a stale copy, so say what to backfill it from"
-    :last_current_copy(column) => "{name}.{column} has data that its copies lack"
+    :no_current_copy(column) => "{name}.{column} has data that its copies lack"
   }
 }
 
