@@ -46,6 +46,16 @@ pub spec fn can_alter(was: Table, alteration: Alteration) -> Bool {
   }
 }
 
+// Nothing but nulls or staleness could keep the alteration from being made.
+pub spec fn can_alter_but_for_data(was: Table, alteration: Alteration) -> Bool {
+  match alteration {
+    :drop(name) | :backfill(name) => was.columns.has(name)
+    :make_required(name) => was.columns.has(name) and not was.requires(name)
+    :backfill_from(name, source) => are_copies(was, name, source)
+    else => can_alter(was, alteration)
+  }
+}
+
 // The column has this id and the declared attributes. It holds its source's data, or else new data.
 pub spec fn is_as_declared(owner: Table, declared: ColumnDeclaration, id: Int) -> Bool {
   owner.columns.get(declared.name) is some(column)
@@ -246,6 +256,11 @@ pub spec fn can_take(before: Database, action: Action, declared: Versions) -> Bo
     :alter(name, alteration) =>
       before.schema.get(name) is some(target) and can_alter(target, alteration)
   }
+}
+
+pub spec fn can_take_but_for_data(before: Database, action: Action, declared: Versions) -> Bool {
+  :alter(name, alteration) = action else return can_take(before, action, declared)
+  before.schema.get(name) is some(target) and can_alter_but_for_data(target, alteration)
 }
 
 // A whole step: the action has its effect, and then the versions that are live run their queries.

@@ -71,6 +71,19 @@ pub fn World.after(self, action: Action) -> World? {
   next
 }
 
+// Returns the first action that's refused, unless it would have been taken if every row were good.
+pub fn World.mistake_in(self, block: [Action]) -> Action? {
+  var world = copy self
+  for action in block {
+    world = world.after(action) else {
+      for name in world.tables.keys() { world.tables[name].mend() }
+      return if world.after(action) is none { action } else { none }
+    }
+  }
+
+  none
+}
+
 // Says of each live query how it fails, or gets a wrong answer, in the words of the report.
 pub fn World.faults(self) -> Set<Text> {
   var found = Set<Text>()

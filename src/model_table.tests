@@ -47,6 +47,9 @@ pub fn Table.plant_stale(edit self, at: Int) {
   @plant(at, Cell { value: second_value, latest: first_value })
 }
 
+// Leaves the table with no null and nothing stale.
+pub fn Table.mend(edit self) { @rows = Set.of([@good_row()]) }
+
 fn Table.plant(edit self, at: Int, cell: Cell) {
   var row = @good_row()
   row[at] = cell

@@ -115,13 +115,22 @@ fn check_verdict(sample: Sample, lines: [Text]) {
 
     // The place is the line of that step, or of that query.
     line_number = place.trim_prefix("-:").to_int() else panic("expected a line number")
-    query = message.cut(' ').0.cut('/').1
-    written = query else message.trim_prefix("can't ")
-    expect sample.text.lines()[line_number - 1].starts_with(written)
+    source = sample.text.lines()[line_number - 1]
+    if message.strip_prefix("in its undo block, can't ") is some(action) {
+      expect source.starts_with(sample.outcomes[steps_in(steps)[0]].action)
+      expect source.cut_text(" undo ").1 is some(block) and block.contains(action)
+    } else {
+      query = message.cut(' ').0.cut('/').1
+      expect source.starts_with(query else message.trim_prefix("can't "))
+    }
   }
 
   for number, outcome in sample.outcomes {
     if outcome.is_refused { expected.add((number, "can't {outcome.action}")) }
+    if outcome.undo_mistake is some(action) {
+      expected.add((number, "in its undo block, can't {action}"))
+    }
+
     for fault in outcome.world.faults() { expected.add((number, fault)) }
   }
 

@@ -1,7 +1,7 @@
 // Which moves a rollback is meant to take. None of this runs, and none of it calls the code that it
 // judges.
 import ./database { Database }
-import ./effects { can_take, leads_to }
+import ./effects { can_take, can_take_but_for_data, leads_to }
 import ./rollback { Move }
 import ./stages { Stage }
 import ./syntax { Action, Step }
@@ -44,6 +44,16 @@ pub spec fn moves_down_to(first: Int, steps: [Step], reached: [Stage]) -> [Move]
   number = Size.of(first) else return []
   if not (1 <= number < reached.size and number <= steps.size) { return [] }
   moves_down_to(first + 1, steps, reached) + moves_for(steps[first - 1], reached[first], number)
+}
+
+// On this walk through an undo block, every action can be taken, unless the state of the data stops
+// it or an earlier one.
+pub spec fn only_data_stops(block: [Action], way: [Stage], declared: Versions) -> Bool {
+  way.size == block.size + 1 and every at, action in block {
+    if every earlier in 0..at { can_take(way[earlier].state, block[earlier], declared) } {
+      can_take_but_for_data(way[at].state, action, declared)
+    }
+  }
 }
 
 // The same versions are live, and the same tables have the same columns with the same attributes.

@@ -1,5 +1,6 @@
 // The verdict on a whole plan.
 import ./release { Release }
+import ./reversals { only_data_stops }
 import ./rollback { Obstacle, Rollback }
 import ./stages { Stage, is_walk, walk }
 
@@ -18,6 +19,16 @@ pub fn Review.of(planned: Release) -> Review {
   claim result.obstacles.size == planned.steps.size
   claim every index, obstacle in result.obstacles {
     obstacle == Rollback.of(planned, result.stages[..index + 2]).obstacle
+  }
+
+  // In a safe plan, every undo block can be run right after its step, unless the data stops it.
+  claim if result.is_safe() {
+    every index, step in planned.steps {
+      if step.undo is some(block) {
+        way = walk(result.stages[index + 1].state, block, planned.versions)
+        only_data_stops(block, way, planned.versions)
+      }
+    }
   }
 
   reached = walk(planned.start, planned.steps.map(step => step.action), planned.versions)

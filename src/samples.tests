@@ -235,12 +235,15 @@ fn Dice.version(edit self, earlier: [Version]) -> (Text, Version) {
 pub data Outcome {
   action: Text,
   is_refused: Bool = false,
+  undo_mistake: Text? = none,
   world: World,
   moves_back: List<(Int, Text)> = [],
   permits_rollback: Bool = true,
 }
 
-pub fn Outcome.is_safe(self) -> Bool { not @is_refused and @world.faults().is_empty() }
+pub fn Outcome.is_safe(self) -> Bool {
+  not @is_refused and @undo_mistake is none and @world.faults().is_empty()
+}
 
 // Each query and each step has a line of the text to itself. Outcome 0 is the start.
 pub data Sample { text: Text, outcomes: List<Outcome> }
@@ -298,6 +301,7 @@ fn Dice.steps(edit self, start: World, is_careful: Bool) -> (Text, List<Outcome>
     outcome = Outcome {
       action: action_title(step.action),
       is_refused: next is none,
+      undo_mistake: (next?.mistake_in(step.undo else [])).map(action => action_title(action)),
       world,
       moves_back: (way else []).map(((number, action)) => (number, action_title(action))),
       permits_rollback: way is some(moves) and leads_back(moves, world, start),
@@ -348,5 +352,6 @@ test "the releases have a fair share of each verdict" {
   expect 100 <= plans.count(outcomes => outcomes.all(outcome => outcome.is_safe())) <= 400
   expect 800 <= steps.count(step => step.permits_rollback) <= 3200
   expect steps.count(step => step.is_refused) >= 400
+  expect steps.count(step => step.undo_mistake is not none) >= 100
   expect steps.count(step => step.world.column_states().any(column => column.is_stale)) >= 400
 }
