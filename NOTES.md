@@ -5,7 +5,7 @@
   rollback at some step, so that is reported, and doesn't change the exit code.
 - What is a rollback? Decided: undoing every step so far, last first, back to the versions that
   the plan started from. The data stays as the newer versions left it. Going back just one version isn't
-  reported separately, and an `undo` block that doesn't work only costs the rollback.
+  reported separately.
 - Can a copy be in another table, be made from several columns, or be kept up by a trigger? Decided:
   no. A copy mirrors one column of its own table, and only queries and backfills write it.
 - Does `set name, full_name?` keep full_name current? Decided: no, since a row may get a name and no
@@ -32,6 +32,8 @@
 6. A query that's sure to work, on the assumptions below, isn't reported.
 7. No plan is called safe, and no rollback is permitted, if it drops a column and leaves only stale
    copies of it.
+8. In a safe plan, every `undo` block can be run right after its own step, unless the state of the
+   data stops it first.
 
 ## Other rules
 - A refused step makes the plan unsafe and changes nothing. Checking goes on, and a rollback skips it.
@@ -53,6 +55,10 @@
 - Copies that both have a default are taken to have the same one. If an insert names no copy, the
   oldest copy's value is the right one.
 - Having no live version is allowed, as in a maintenance window.
+- In an `undo` block, a backfill of a stale column that names no source counts as stopped by the data.
+  A refusal to add a column as required is a mistake, since no state of the data would avoid it.
+- A mistake in an `undo` block has its step's file and line, and is listed before any query's problem
+  that begins at that step. As with refused steps, the same message for the same line is one problem.
 - A rollback may begin in a broken stage, but not pass through one or end in one. With `undo` blocks
   it may leave new tables and columns, and changed constraints and defaults, in place.
 - A starting column that was stale may still be stale after a rollback. But if it was dropped and

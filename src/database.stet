@@ -6,8 +6,8 @@ import ./definitions {
   runs, table_name_after,
 }
 import ./effects {
-  can_take, have_run, is_changed, is_deployed, is_exposed, is_found, leads_to, outdates,
-  writes_null,
+  can_take, can_take_but_for_data, have_run, is_changed, is_deployed, is_exposed, is_found,
+  leads_to, outdates, writes_null,
 }
 import ./faults { Fault, faults_of, may_go_through }
 import ./syntax { Action, Location, Query, TableDeclaration }
@@ -22,6 +22,10 @@ pub type Refusal =
   | no_table(Text)
   | table_exists(Text)
   | by_table(table_name: Text, tables.Refusal)
+
+pub fn Refusal.is_due_to_data(self) -> Bool {
+  self is :by_table(_, reason) and reason.is_due_to_data()
+}
 
 pub data QueryFault { version: Text, query: Text, at: Location, fault: Fault }
 
@@ -70,6 +74,9 @@ pub fn Database.apply(edit self, action: Action, declared_versions: Versions) {
   claim succeeds == can_take(old self, action, declared_versions)
   claim if succeeds { leads_to(old self, action, declared_versions, self) }
   claim if fails { identical(self, old self) }
+  claim if fails reason {
+    reason.is_due_to_data() == can_take_but_for_data(old self, action, declared_versions)
+  }
 
   // A version may be live from the step that deploys it until the step that retires it.
   claim if succeeds { is_deployed(old @live, action, declared_versions, @live) }

@@ -339,3 +339,13 @@ test "--step lists a mistake in a later step's undo block" with scenarios {
     """
   check_report(plan, expected, exit_code: 1, options: "--step 1")
 }
+
+test "the same mistake in two undo blocks on one line is reported once" with scenarios {
+  with_tool(() => {
+    plan = `plan from v1 { retire v1 undo { deploy v9 }; deploy v1 undo { deploy v9 } }`
+    expect run_command("app.roll -", input: plan).stdout.ends_with(
+      "\n\n-:1: steps 1-2: in its undo block, can't deploy v9: there's no version v9\n"
+        + "UNSAFE: 1 problem.\n"
+    )
+  })
+}

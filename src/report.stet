@@ -3,7 +3,6 @@ import ./database { Database }
 import ./release { Release }
 import ./review { Review }
 import ./rollback { Rollback }
-import ./stages { Stage }
 import ./syntax { Location }
 import ./wording
 
@@ -73,13 +72,15 @@ fn timeline(planned: Release, reviewed: Review) -> List<Text> {
 
   var lines: List<Text> = [
     row(width, "step", "live", "rollback", "action"),
-    row(width, "0", live[0], "", "start{mark(reviewed.stages[0])}"),
+    row(width, "0", live[0], "", "start{mark(reviewed, 0)}"),
   ]
   for index, step in planned.steps {
     number = index + 1
     stage = reviewed.stages[number]
     permits = if reviewed.obstacles[index] is none { "yes" } else { "no" }
-    lines.push(row(width, "{number}", live[number], permits, "{step.action}{mark(stage)}"))
+    lines.push(
+      row(width, "{number}", live[number], permits, "{step.action}{mark(reviewed, number)}")
+    )
     for change in changes(reviewed.stages[index].state, stage.state) {
       lines.push(row(width, "", "", "", "  {change}"))
     }
@@ -92,8 +93,9 @@ fn row(live_width: Int, number: Str, live: Str, permits_rollback: Str, text: Str
   "{number.pad_start(4)}  {live.pad_end(live_width)}  {permits_rollback.pad_end(8)}  {text}"
 }
 
-fn mark(stage: Stage) -> Text {
-  if stage.is_safe() { return "" }
+fn mark(reviewed: Review, number: Int) -> Text {
+  stage = reviewed.stages[number]
+  if stage.is_safe() and not reviewed.undo_mistakes.has(number) { return "" }
   if stage.refusal is none { "  <- UNSAFE" } else { "  <- REFUSED" }
 }
 
@@ -169,6 +171,11 @@ fn problems(planned: Release, reviewed: Review) -> Map<Problem, List<Int>> {
         Problem { at: step.at, message: wording.refused(step.action, reason) },
         [],
       ).push(number)
+    }
+
+    if reviewed.undo_mistakes.get(number) is some(mistake) {
+      problem = Problem { at: planned.steps[number - 1].at, message: wording.undo_mistake(mistake) }
+      found.get_or_insert(problem, []).push(number)
     }
 
     for fault in stage.faults {

@@ -1,12 +1,13 @@
 // The verdict on a whole plan.
 import ./release { Release }
 import ./reversals { only_data_stops }
-import ./rollback { Obstacle, Rollback }
+import ./rollback { Obstacle, Rollback, UndoMistake, undo_mistake }
 import ./stages { Stage, is_walk, walk }
 
 pub data Review {
-  stages: List<Stage>,         // Stage 0 is the start, and stage n follows step n.
+  stages: List<Stage>,  // Stage 0 is the start, and stage n follows step n.
   obstacles: List<Obstacle?>,  // For each step, what stands in the way of rolling back after it.
+  undo_mistakes: Map<Int, UndoMistake>,  // By the number of the step.
 }
 
 pub fn Review.of(planned: Release) -> Review {
@@ -21,6 +22,12 @@ pub fn Review.of(planned: Release) -> Review {
     obstacle == Rollback.of(planned, result.stages[..index + 2]).obstacle
   }
 
+  claim every number, _ in result.undo_mistakes { 1 <= number <= planned.steps.size }
+  claim every index, step in planned.steps {
+    result.undo_mistakes.get(index + 1)
+      == undo_mistake(step, result.stages[index + 1], planned.versions)
+  }
+
   // In a safe plan, every undo block can be run right after its step, unless the data stops it.
   claim if result.is_safe() {
     every index, step in planned.steps {
@@ -32,18 +39,23 @@ pub fn Review.of(planned: Release) -> Review {
   }
 
   reached = walk(planned.start, planned.steps.map(step => step.action), planned.versions)
-  var obstacles = List<Obstacle?>()
+  var obstacles = List<Obstacle?>(), undo_mistakes = Map<Int, UndoMistake>()
   for number in 1..reached.size {
     obstacles.push(Rollback.of(planned, reached[..number + 1]).obstacle)
+    if undo_mistake(planned.steps[number - 1], reached[number], planned.versions) is some(found) {
+      undo_mistakes[number] = found
+    }
   }
 
-  Review { stages: reached, obstacles }
+  Review { stages: reached, obstacles, undo_mistakes }
 }
 
 pub fn Review.is_safe(self) -> Bool {
-  claim result == every stage in @stages { stage.refusal is none and stage.state.is_healthy() }
+  claim result
+    == (@undo_mistakes.is_empty()
+      and every stage in @stages { stage.refusal is none and stage.state.is_healthy() })
 
-  @stages.all(stage => stage.is_safe())
+  @undo_mistakes.is_empty() and @stages.all(stage => stage.is_safe())
 }
 
 // Returns 0 if not even the first step permits rollback. An undo block can reopen the way back at a

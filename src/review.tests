@@ -5,6 +5,7 @@ import ./samples { Dice, Outcome }
 // What the checker and the model have to agree on after a step.
 data Findings {
   is_refused: Bool,
+  undo_mistake: Text?,
   bad_queries: Set<Text>,
   nulls: Set<Text>,
   stale: Set<Text>,
@@ -21,6 +22,7 @@ fn Review.findings(self, number: Int) -> Findings {
 
   Findings {
     is_refused: stage.refusal is not none,
+    undo_mistake: @undo_mistakes.get(number).map(found => "{found.action}"),
     bad_queries: Set.of(stage.faults.map(found => "{found.version}/{found.query}")),
     nulls,
     stale,
@@ -32,6 +34,7 @@ fn findings_of(outcome: Outcome) -> Findings {
   columns = outcome.world.column_states()
   Findings {
     is_refused: outcome.is_refused,
+    undo_mistake: outcome.undo_mistake,
     bad_queries: Set.of(outcome.world.faults().map(fault => "{fault.cut(' ').0}")),
     nulls: Set.of(columns.filter(column => column.has_null).map(column => column.name)),
     stale: Set.of(columns.filter(column => column.is_stale).map(column => column.name)),

@@ -2,10 +2,11 @@
 import ./database { Database, QueryFault, Refusal }
 import ./definitions { holds_data_of, restores }
 import ./release { Release }
-import ./reversals { drops_data, is_one_way, moves_down_to, opposite }
+import ./reversals { drops_data, is_one_way, moves_down_to, only_data_stops, opposite }
 import ./stages { Stage, is_walk, walk }
-import ./syntax { Action, Alteration, ColumnName }
+import ./syntax { Action, Alteration, ColumnName, Step }
 import ./tables { Table }
+import ./versions { Versions }
 
 // One action of a rollback, and the number of the step that it helps to undo.
 pub data Move { action: Action, undoes: Int }
@@ -168,4 +169,26 @@ fn survives(name: Text, was: Table, now: Table) -> Bool {
       or now.columns.any(
         (other_name, other) => other.origin == column.origin and not now.stale.has(other_name)
       ))
+}
+
+// An action of an undo block that would be refused whatever the rows held.
+pub data UndoMistake { action: Action, reason: Refusal }
+
+// Tries a step's undo block from the stage right after the step, up to the first refusal.
+pub fn undo_mistake(step: Step, after: Stage, declared: Versions) -> UndoMistake? {
+  claim (result is none)
+    == if after.refusal is none and step.undo is some(block) {
+      only_data_stops(block, walk(after.state, block, declared), declared)
+    }
+
+  if after.refusal is not none { return none }
+  block = try step.undo
+  way = walk(after.state, block, declared)
+  for at, action in block {
+    if way[at + 1].refusal is some(reason) {
+      return if reason.is_due_to_data() { none } else { UndoMistake { action, reason } }
+    }
+  }
+
+  none
 }

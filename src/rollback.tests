@@ -107,3 +107,41 @@ test "a rollback has to end with the starting versions, and may keep new columns
 }
 
 test "a step that was refused isn't undone" { expect outcome("add column t.a") == "yes" }
+
+// Returns the reason for the mistake in this undo block, if it has one.
+fn mistake_in(block: Str) -> Text? {
+  planned = release.assemble(parse("in", "{app}\nplan from old \{ retire old undo \{ {block} } }"))
+  step = planned.steps[0]
+  reached = walk(planned.start, [step.action], planned.versions)
+  undo_mistake(step, reached[1], planned.versions).map(found => wording.refusal(found.reason))
+}
+
+test "a refusal in an undo block is a mistake if no state of the data would avoid it" {
+  expect mistake_in("") is none and mistake_in("deploy old") is none
+  expect mistake_in("deploy v9") == "there's no version v9"
+  expect mistake_in("deploy old; deploy old") == "old is live already"
+  expect mistake_in("retire old") == "old isn't live"
+  expect mistake_in("drop table u") == "there's no table u"
+  expect mistake_in("rename table t to split") == "the table split exists already"
+  expect mistake_in("backfill split.c from b") == "there's no column split.c"
+  expect mistake_in("add column t.a") == "t.a exists already"
+  expect mistake_in("require t.a") == "the column is like that already"
+  expect mistake_in("add column t.b required") == "t.b can't be required before it's backfilled"
+  expect mistake_in("backfill t.a from spare") == "t.a isn't declared as a copy of spare"
+}
+
+test "an undo block isn't tried past an action that the data stops" {
+  stopped = each(
+    "require t.spare",
+    "backfill split.a from b",
+    "backfill split.b",
+    "drop column split.a",
+    "deploy b_only; drop column split.b",
+  )
+  expect mistake_in("{stopped}; deploy v9") is none
+}
+
+test "a query that breaks in an undo block isn't a mistake, and doesn't hide one" {
+  expect mistake_in("deploy both") is none
+  expect mistake_in("deploy both; deploy v9") == "there's no version v9"
+}

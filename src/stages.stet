@@ -1,6 +1,6 @@
 // Walks through a list of actions, and checks the database after each.
 import ./database { Database, QueryFault, Refusal }
-import ./effects { can_take, leads_to }
+import ./effects { can_take, can_take_but_for_data, leads_to }
 import ./syntax { Action }
 import ./versions { Versions }
 
@@ -53,6 +53,14 @@ pub spec fn is_walk(
 
 pub fn walk(start: Database, actions: [Action], declared: Versions) -> List<Stage> {
   claim is_walk(result, start, actions, declared)
+  claim every at, action in actions {
+    before = result[at].state
+    match result[at + 1].refusal {
+      none => can_take(before, action, declared)
+      some(reason) => not can_take(before, action, declared)
+        and reason.is_due_to_data() == can_take_but_for_data(before, action, declared)
+    }
+  }
 
   var walked: List<Stage> = [Stage.of(start, none)]
   for at, action in actions { walked.push(walked[at].after(action, declared)) }

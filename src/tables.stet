@@ -4,7 +4,9 @@ part proofs/tables
 import ./definitions {
   accounts_for, is_oldest, leaves_null, leaves_stale, omits, remembers, strands_data,
 }
-import ./effects { are_copies, can_alter, can_declare, is_altered, is_created, is_found }
+import ./effects {
+  are_copies, can_alter, can_alter_but_for_data, can_declare, is_altered, is_created, is_found,
+}
 import ./syntax { Alteration, ColumnDeclaration, Query }
 
 // Ids count up as columns are added, and survive a rename. `origin` is the id of the column that
@@ -29,6 +31,15 @@ pub type Refusal =
   | not_a_copy(column: Text, source: Text)
   | needs_source(column: Text)
   | no_current_copy(column: Text)
+
+// Says whether the rows are what's in the way.
+pub fn Refusal.is_due_to_data(self) -> Bool {
+  match self {
+    :has_nulls(_, _) | :is_stale(_, _) | :needs_source(_) | :no_current_copy(_) => true
+    :no_column(_) | :name_taken(_) | :already_so | :not_a_copy(_, _) => false
+    :required_too_soon(_) => false  // It depends on the new column's attributes alone.
+  }
+}
 
 pub type Table {
   pub readonly id: Int,  // It tells a table from a later one that has the same name.
@@ -101,6 +112,10 @@ pub fn Table.alter(edit self, alteration: Alteration) {
   claim succeeds == can_alter(old self, alteration)
   claim if succeeds { is_altered(old self, alteration, self) }
   claim if fails { identical(self, old self) }
+  claim if fails reason {
+    reason.is_due_to_data() == can_alter_but_for_data(old self, alteration)
+  }
+
   claim if succeeds {
     every name, _ in old @columns { remembers(old self, self, name, alteration) }
   }

@@ -1,7 +1,7 @@
 // Puts the checker's findings into words.
 import ./database
 import ./faults { Fault }
-import ./rollback { Obstacle }
+import ./rollback { Obstacle, UndoMistake }
 import ./syntax { Action }
 import ./tables { Cause, Table }
 
@@ -29,6 +29,10 @@ pub fn obstacle(found: Obstacle) -> Text {
     :other_versions => "it doesn't end with just the starting versions live"
     :data_lost(name) => "it doesn't bring back the data of {name}"
   }
+}
+
+pub fn undo_mistake(found: UndoMistake) -> Text {
+  "in its undo block, {refused(found.action, found.reason)}"
 }
 
 pub fn refused(action: Action, reason: database.Refusal) -> Text {
