@@ -1,25 +1,10 @@
 # Notes
 
 ## Open questions about the spec
-- Does losing rollback make a plan unsafe? Decided: no. Every plan that removes a column gives up
-  rollback at some step, so that is reported, and doesn't change the exit code.
-- What is a rollback? Decided: undoing every step so far, last first, back to the versions that
-  the plan started from. The data stays as the newer versions left it. Going back just one version isn't
-  reported separately.
-- Can a copy be in another table, be made from several columns, or be kept up by a trigger? Decided:
-  no. A copy mirrors one column of its own table, and only queries and backfills write it.
-- Does `set name, full_name?` keep full_name current? Decided: no, since a row may get a name and no
-  full name. The alternative is to trust that the null is meant, and call more plans safe.
 - Does rule 7 cover what live queries do after the drop? For now it doesn't. Dropping the oldest of
   three copies makes the next one's default the right one. If that one is stale, and the current one's
   default differs, a live insert that names neither then leaves both stale. The drop is allowed, since
   a copy had all the data. Neither copy can then be read, overwritten by a backfill or dropped.
-- Does a step that's refused permit rollback? For now it's skipped, so a refused `drop column` can be
-  named as the last step that does. A real database would drop the column. The plan is unsafe anyway.
-- Should a new table count as empty until something can insert into it? For now it doesn't, so after
-  `create table` and `add column`, a read of that column is reported until it's backfilled.
-- Should a starting column that a rollback adds again count as the oldest copy? For now it doesn't. So
-  if the old version relies on its default, the rollback is refused unless its copy has a default too.
 
 ## Rules that must always hold
 1. A plan is called safe only if every query of every version that may be live works at every step.
@@ -43,6 +28,7 @@
 - A backfill is refused if its source is stale or isn't another copy of the column, if it would copy
   nulls into a required column, or if it has no source and the column is stale. Filling a column's
   nulls makes its copies stale.
+- A copy mirrors one column of its own table, and only queries and backfills write it.
 - `synced` says nothing about nulls. A synced copy needs its own `filled`, even if its source has one.
 - A column that has other copies can be dropped only while one of those is current, whether or not
   it's stale itself. A table, or a column with no copies, can always be dropped.
@@ -51,7 +37,8 @@
 - A query that the database may reject is reported. It writes nothing if every call is rejected. One
   that may write null to a required column still writes on its other calls, and can spoil a copy.
 - A query that writes several copies is taken to give them the same value, unless only some have `?`.
-  Those may get null while the others get a value, so they're stale, if they aren't required.
+  Those may get null while the others get a value, so they're stale, if they aren't required. So
+  `set name, full_name?` leaves full_name stale.
 - Copies that both have a default are taken to have the same one. If an insert names no copy, the
   oldest copy's value is the right one.
 - Having no live version is allowed, as in a maintenance window.
@@ -59,12 +46,18 @@
   A refusal to add a column as required is a mistake, since no state of the data would avoid it.
 - A mistake in an `undo` block has its step's file and line, and is listed before any query's problem
   that begins at that step. As with refused steps, the same message for the same line is one problem.
+- Losing rollback doesn't by itself make a plan unsafe.
+- A rollback goes all the way to the start. The data stays as the newer versions left it.
+- A column that a rollback adds again isn't the oldest copy.
 - A rollback may begin in a broken stage, but not pass through one or end in one. With `undo` blocks
   it may leave new tables and columns, and changed constraints and defaults, in place.
-- A starting column that was stale may still be stale after a rollback. But if it was dropped and
-  added again, its data counts as lost, unless one of its copies is current.
+- A starting column that was stale may still be stale after a rollback. But if a new column has
+  taken its place, its data counts as lost, unless one of its copies is current.
 - The last step that permits rollback is the one before the first that doesn't. Later steps that
   permit it again are listed apart.
+- Plans of hundreds of steps may be slow.
+- `--step` may list `create table` without its columns, and a cause may keep the name that a column
+  had at the time.
 - A line break is LF, CR LF or CR, and any of them ends a comment.
 - Names are ASCII letters, digits and `_`, and case matters. A version's may also have `.` and `-`.
   No keyword is reserved.
