@@ -1,10 +1,7 @@
 # Notes
 
 ## Open questions about the spec
-- Does rule 7 cover what live queries do after the drop? For now it doesn't. Dropping the oldest of
-  three copies makes the next one's default the right one. If that one is stale, and the current one's
-  default differs, a live insert that names neither then leaves both stale. The drop is allowed, since
-  a copy had all the data. Neither copy can then be read, overwritten by a backfill or dropped.
+None.
 
 ## Rules that must always hold
 1. A plan is called safe only if every query of every version that may be live works at every step.
@@ -19,6 +16,11 @@
    copies of it.
 8. In a safe plan, every `undo` block can be run right after its own step, unless the state of the
    data stops it first.
+9. A copy counts as current only if every write to its data, since it was last known to be current,
+   has reached it, directly or by triggers. Creating a trigger never makes a column complete.
+10. The order in which the starting triggers are declared changes no verdict.
+
+These hold with triggers as without, in plans and in rollbacks.
 
 ## Other rules
 - A refused step makes the plan unsafe and changes nothing. Checking goes on, and a rollback skips it.
@@ -27,11 +29,24 @@
 - A backfill that a live writer spoils isn't a problem by itself. Reading or requiring the column is.
 - A backfill is refused if its source is stale or isn't another copy of the column, if it would copy
   nulls into a required column, or if it has no source and the column is stale. Filling a column's
-  nulls makes its copies stale.
-- A copy mirrors one column of its own table, and only queries and backfills write it.
+  nulls makes its copies stale, unless triggers reach them.
+- A copy mirrors one column of its own table, and only queries, backfills and triggers write it.
+- Triggers carry a backfill on through a stale copy, and through the backfill's own source. Filling a
+  column that has no nulls writes no row, so it fires nothing.
+- A trigger's write is judged just as if the query had named the column. So where `set a?` is carried
+  into a required copy, the query is reported, and `a` still counts as having nulls.
+- A default fires triggers only from the oldest copy, and only if the insert names no copy. A null
+  that's carried from there replaces a copy's own default. If that copy is required, every call is
+  rejected.
+- A step on a trigger, or on a column that one uses, is refused for the first of these that applies:
+  the table, the copy or its source is missing; the two aren't copies; the copy has a trigger already;
+  there's no such trigger to drop; the column to drop or rename is at either end of one. Any other
+  reason comes after these. In an `undo` block each is a mistake.
 - `synced` says nothing about nulls. A synced copy needs its own `filled`, even if its source has one.
 - A column that has other copies can be dropped only while one of those is current, whether or not
   it's stale itself. A table, or a column with no copies, can always be dropped.
+- A drop is judged by the copies as it finds them, and not by what queries do afterward. Dropping the
+  oldest of three makes the next one's default the right one, so a live insert may then leave both stale.
 - A column can be added as required only if it has a default and isn't a copy. A table is taken to
   have rows from the step after it's created.
 - A query that the database may reject is reported. It writes nothing if every call is rejected. One
@@ -50,7 +65,7 @@
 - A rollback goes all the way to the start. The data stays as the newer versions left it.
 - A column that a rollback adds again isn't the oldest copy.
 - A rollback may begin in a broken stage, but not pass through one or end in one. With `undo` blocks
-  it may leave new tables and columns, and changed constraints and defaults, in place.
+  it may leave new tables and columns, and changed constraints, defaults and triggers, in place.
 - A starting column that was stale may still be stale after a rollback. But if a new column has
   taken its place, its data counts as lost, unless one of its copies is current.
 - The last step that permits rollback is the one before the first that doesn't. Later steps that
