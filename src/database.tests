@@ -84,3 +84,11 @@ test "a drop is judged by the copies as it finds them, and not as later inserts 
   expect database.schema["t"].stale.keys() == ["y", "z"]
   expect database.run(["drop column t.z"]) fails Refusal.by_table("t", :no_current_copy("z"))
 }
+
+test "a table's triggers follow it when it's renamed, and go when it's dropped" {
+  var database = with_new_copy()
+  database.run(["create trigger t.b from a", "rename table t to u"])
+  expect database.schema["u"].triggers["b"] == "a"
+  database.run(["drop table u", `create table u { a; b copy of a }`])
+  expect database.schema["u"].triggers.is_empty()
+}

@@ -111,12 +111,13 @@ pub spec fn accounts_for_writers(schema: Map<Text, Table>, live: Versions) -> Bo
   }
 }
 
-// The tables and their columns are the same, and no column has become more complete.
+// The tables, their columns and triggers are the same, and no column has become more complete.
 pub spec fn only_spoils(before: Map<Text, Table>, after: Map<Text, Table>) -> Bool {
   every table_name: Text {
     before.has(table_name) == after.has(table_name)
       and if before.get(table_name) is some(was) and after.get(table_name) is some(now) {
         identical(was.columns, now.columns)
+          and identical(was.triggers, now.triggers)
           and was.id == now.id
           and was.next_column_id == now.next_column_id
           and (every name, _ in was.nulls { now.nulls.has(name) })

@@ -28,13 +28,20 @@ spec fn has_only_stale_copies(owner: Table, name: Text) -> Bool {
     }
 }
 
+spec fn is_used_by_trigger(owner: Table, name: Text) -> Bool {
+  any target, source in owner.triggers { target == name or source == name }
+}
+
 pub spec fn can_alter(was: Table, alteration: Alteration) -> Bool {
   match alteration {
     :add(added) => not was.columns.has(added.name)
       and (if added.copy_of is some(source) { was.columns.has(source) })
       and if added.is_required { added.has_default and added.copy_of is none }
-    :drop(name) => was.columns.has(name) and not has_only_stale_copies(was, name)
-    :rename(name, new_name) => was.columns.has(name) and not was.columns.has(new_name)
+    :drop(name) => was.columns.has(name)
+      and not is_used_by_trigger(was, name)
+      and not has_only_stale_copies(was, name)
+    :rename(name, new_name) =>
+      was.columns.has(name) and not is_used_by_trigger(was, name) and not was.columns.has(new_name)
     :make_required(name) => was.is_complete(name) and not was.requires(name)
     :relax(name) => was.requires(name)
     :set_default(name) => was.columns.get(name) is some(column) and not column.has_default
@@ -43,13 +50,16 @@ pub spec fn can_alter(was: Table, alteration: Alteration) -> Bool {
     :backfill_from(name, source) => are_copies(was, name, source)
       and not was.stale.has(source)
       and not (was.requires(name) and was.nulls.has(source))
+    :create_trigger(name, source) => are_copies(was, name, source) and not was.triggers.has(name)
+    :drop_trigger(name, source) => was.triggers.get(name) == source
   }
 }
 
 // Nothing but nulls or staleness could keep the alteration from being made.
 pub spec fn can_alter_but_for_data(was: Table, alteration: Alteration) -> Bool {
   match alteration {
-    :drop(name) | :backfill(name) => was.columns.has(name)
+    :drop(name) => was.columns.has(name) and not is_used_by_trigger(was, name)
+    :backfill(name) => was.columns.has(name)
     :make_required(name) => was.columns.has(name) and not was.requires(name)
     :backfill_from(name, source) => are_copies(was, name, source)
     else => can_alter(was, alteration)
@@ -94,7 +104,10 @@ pub spec fn is_found(made: Table, columns: [ColumnDeclaration]) -> Bool {
 }
 
 pub spec fn is_created(made: Table, columns: [ColumnDeclaration]) -> Bool {
-  has_just(made, columns) and made.nulls.is_empty() and made.stale.is_empty()
+  has_just(made, columns)
+    and made.nulls.is_empty()
+    and made.stale.is_empty()
+    and made.triggers.is_empty()
 }
 
 // What the alteration makes of the column that had this name, or that gets it.
@@ -148,10 +161,23 @@ spec fn facts_after(was: Table, alteration: Alteration, name: Text, facts: Facts
   }
 }
 
+spec fn alters_triggers(was: Table, alteration: Alteration, now: Table) -> Bool {
+  match alteration {
+    :create_trigger(target, source) => every name: Text {
+      now.triggers.get(name) == if name == target { some(source) } else { was.triggers.get(name) }
+    }
+    :drop_trigger(target, _) => every name: Text {
+      now.triggers.get(name) == if name == target { none } else { was.triggers.get(name) }
+    }
+    else => identical(now.triggers, was.triggers)
+  }
+}
+
 // No id is used again, so a new column is never taken for one that was dropped.
 pub spec fn is_altered(was: Table, alteration: Alteration, now: Table) -> Bool {
   now.id == was.id
     and now.next_column_id >= was.next_column_id
+    and alters_triggers(was, alteration, now)
     and every name: Text { alters_column(was, alteration, now, name) }
 }
 

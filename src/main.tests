@@ -349,3 +349,38 @@ test "the same mistake in two undo blocks on one line is reported once" with sce
     )
   })
 }
+
+test "each refusal that has to do with a trigger is explained" with scenarios {
+  plan = """
+    table t \{ a; b copy of a; c copy of a; trigger }
+    version v1 \{ edit: update t set a }
+    plan from v1 \{
+      create trigger t.trigger from a
+      create trigger t.b from a
+      create trigger t.b from c
+      drop trigger t.a from b
+      drop column t.a
+      rename column t.b to d
+    }
+    """
+  expected = """
+    step  live  rollback  action
+       0  v1              start
+       1  v1    yes       create trigger t.trigger from a  <- REFUSED
+       2  v1    yes       create trigger t.b from a
+       3  v1    yes       create trigger t.b from c  <- REFUSED
+       4  v1    yes       drop trigger t.a from b  <- REFUSED
+       5  v1    yes       drop column t.a  <- REFUSED
+       6  v1    yes       rename column t.b to d  <- REFUSED
+
+    Last step that still permits rollback: 6 (rename column t.b to d)
+
+    plan.roll:4: step 1: can't create trigger t.trigger from a: t.trigger isn't declared as a copy of a
+    plan.roll:6: step 3: can't create trigger t.b from c: t.b has a trigger already
+    plan.roll:7: step 4: can't drop trigger t.a from b: there's no such trigger
+    plan.roll:8: step 5: can't drop column t.a: t.a is used by a trigger
+    plan.roll:9: step 6: can't rename column t.b to d: t.b is used by a trigger
+    UNSAFE: 5 problems.
+    """
+  check_report(plan, expected, exit_code: 1)
+}

@@ -2,7 +2,7 @@
 import ./reader { Reader }
 import ./syntax {
   Action, Alteration, ColumnDeclaration, ColumnName, Location, Plan, Query, Read, Step,
-  TableDeclaration, VersionDeclaration, VersionEntry, Write,
+  TableDeclaration, TriggerDeclaration, VersionDeclaration, VersionEntry, Write,
 }
 
 pub type Declaration = starting_table(TableDeclaration) | version(VersionDeclaration) | plan(Plan)
@@ -53,6 +53,14 @@ fn parse_column(edit reader: Reader) -> ColumnDeclaration {
 
   if column.is_synced and column.copy_of is none { fail reader.error("only a copy can be synced") }
   column
+}
+
+fn parse_trigger(edit reader: Reader) -> TriggerDeclaration {
+  at = reader.location()
+  table_name = parse_table_prefix(edit reader)
+  column = reader.name("column")
+  reader.demand("from")
+  TriggerDeclaration { table_name, column, source: reader.name("column"), at }
 }
 
 fn parse_version(edit reader: Reader) -> VersionDeclaration {
@@ -194,6 +202,11 @@ fn parse_action(edit reader: Reader) -> Action {
 }
 
 fn parse_create(edit reader: Reader) -> Action {
+  if reader.eat("trigger") {
+    trigger = parse_trigger(edit reader)
+    return :alter(trigger.table_name, :create_trigger(trigger.column, trigger.source))
+  }
+
   reader.demand("table")
   declared = parse_table(edit reader)
   for column in declared.columns { check_new_column(column, declared.at) }
@@ -219,6 +232,11 @@ fn parse_drop(edit reader: Reader) -> Action {
   if reader.eat("column") { return parse_alter(edit reader, column => :drop(column)) }
   if reader.eat("default") {
     return parse_alter(edit reader, column => :drop_default(column))
+  }
+
+  if reader.eat("trigger") {
+    trigger = parse_trigger(edit reader)
+    return :alter(trigger.table_name, :drop_trigger(trigger.column, trigger.source))
   }
 
   fail reader.unexpected("'table', 'column' or 'default'")

@@ -105,6 +105,8 @@ test "a step is printed as it was written" {
     "drop default t.a",
     "backfill t.a",
     "backfill t.a from b",
+    "create trigger t.a from b",
+    "drop trigger t.a from b",
   )
   expect "{step_of(text).action}" == text
 }
@@ -129,6 +131,7 @@ test "a mistake in a plan is reported with its line" {
     == "in:1: expected '.' and a column of the table a, but found '}'"
   expect error_in(`plan from v1 { add column t.a filled }`)
     == "in:1: a is new, so it can't be filled or synced"
+  expect error_in(`plan from v1 { drop trigger t.a }`) == "in:1: expected 'from', but found '}'"
 }
 
 test "a word that isn't in the language is never taken for one that is" {
@@ -174,6 +177,7 @@ test "a select may begin with a column that's named from" {
 const keywords: List<Text> = `
   table version plan required default filled copy of synced extends remove select from insert into
   update set delete where undo deploy retire create add drop rename backfill require relax column to
+  trigger
   `.words()
   .map(word => "{word}")
 
@@ -205,6 +209,8 @@ test "any keyword can name a table or a column, wherever a query or a step has o
       "drop default {t}.{c}",
       "backfill {t}.{c}",
       "backfill {t}.{c} from {c}",
+      "create trigger {t}.{c} from {c}",
+      "drop trigger {t}.{c} from {c}",
     ]
     for text in steps { expect "{step_of("{text} undo \{}").action}" == text }
   }

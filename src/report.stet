@@ -45,9 +45,10 @@ fn columns(state: Database) -> List<Text> {
       column = owner.columns[name]
       required = if column.is_required { ", required" } else { "" }
       with_default = if column.has_default { ", with a default" } else { "" }
-      lines.push(
-        "  {table_name}.{name} {wording.completeness(owner, name)}{required}{with_default}"
-      )
+      with_trigger =
+        owner.triggers.get(name).map(source => ", with a trigger from {source}") else ""
+      status = wording.completeness(owner, name)
+      lines.push("  {table_name}.{name} {status}{required}{with_default}{with_trigger}")
     }
   }
 

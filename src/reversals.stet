@@ -22,6 +22,8 @@ pub spec fn opposite(action: Action) -> [Action] {
     :alter(owner, :relax(name)) => [:alter(owner, :make_required(name))]
     :alter(owner, :set_default(name)) => [:alter(owner, :drop_default(name))]
     :alter(owner, :drop_default(name)) => [:alter(owner, :set_default(name))]
+    :alter(owner, :create_trigger(name, source)) => [:alter(owner, :drop_trigger(name, source))]
+    :alter(owner, :drop_trigger(name, source)) => [:alter(owner, :create_trigger(name, source))]
     :alter(_, :backfill(_) | :backfill_from(_, _) | :drop(_)) | :drop_table(_) => []
   }
 }
@@ -56,14 +58,15 @@ pub spec fn only_data_stops(block: [Action], way: [Stage], declared: Versions) -
   }
 }
 
-// The same versions are live, and the same tables have the same columns with the same attributes.
+// The same versions are live, and the same tables have the same columns, attributes and triggers.
 pub spec fn has_shape_of(now: Database, was: Database) -> Bool {
   (every name: Text { now.live.has(name) == was.live.has(name) })
     and (every name: Text { now.schema.has(name) == was.schema.has(name) })
     and every table_name, before in was.schema {
       after = now.schema[table_name]
       after.id == before.id
-        and every name: Text { after.columns.get(name) == before.columns.get(name) }
+        and (every name: Text { after.columns.get(name) == before.columns.get(name) })
+        and every name: Text { after.triggers.get(name) == before.triggers.get(name) }
     }
 }
 

@@ -110,6 +110,8 @@ fn column_reversal(alteration: Alteration) -> List<Alteration>? {
     :relax(name) => [:make_required(name)]
     :set_default(name) => [:drop_default(name)]
     :drop_default(name) => [:set_default(name)]
+    :create_trigger(name, source) => [:drop_trigger(name, source)]
+    :drop_trigger(name, source) => [:create_trigger(name, source)]
     :backfill(_) | :backfill_from(_, _) => []  // What it wrote stays.
   }
 }

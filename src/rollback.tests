@@ -35,6 +35,7 @@ test "each step that drops nothing has a reversal" {
     `create table u { a required }; rename table u to w`,
     "rename column t.spare to extra; set default t.extra; drop default t.extra",
     "relax t.a; backfill t.spare",
+    "add column t.b copy of a; create trigger t.b from a; drop trigger t.b from a",
   )
   expect outcome(steps) == "yes"
 }
@@ -106,6 +107,12 @@ test "a rollback has to end with the starting versions, and may keep new columns
   expect outcome(steps) == "it doesn't end with just the starting versions live"
 }
 
+test "a rollback may leave a trigger in place, but can't drop a column from under it" {
+  expect outcome(`create trigger split.b from a undo {}`) == "yes"
+  expect outcome(`add column t.b copy of a; create trigger t.b from a undo {}`)
+    == "undoing step 1, can't drop column t.b: t.b is used by a trigger"
+}
+
 test "a step that was refused isn't undone" { expect outcome("add column t.a") == "yes" }
 
 // Returns the reason for the mistake in this undo block, if it has one.
@@ -128,6 +135,11 @@ test "a refusal in an undo block is a mistake if no state of the data would avoi
   expect mistake_in("require t.a") == "the column is like that already"
   expect mistake_in("add column t.b required") == "t.b can't be required before it's backfilled"
   expect mistake_in("backfill t.a from spare") == "t.a isn't declared as a copy of spare"
+
+  create = "create trigger split.b from a"
+  expect mistake_in("{create}; {create}") == "split.b has a trigger already"
+  expect mistake_in("drop trigger split.b from a") == "there's no such trigger"
+  expect mistake_in("{create}; drop column split.a") == "split.a is used by a trigger"
 }
 
 test "an undo block isn't tried past an action that the data stops" {

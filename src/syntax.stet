@@ -39,6 +39,9 @@ pub ColumnDeclaration is Shown {
 
 pub data TableDeclaration { name: Text, columns: List<ColumnDeclaration>, at: Location }
 
+// What's written to `source` is copied to `column`.
+pub data TriggerDeclaration { table_name: Text, column: Text, source: Text, at: Location }
+
 pub data ColumnName { table_name: Text, column: Text }
 
 pub ColumnName is Shown {
@@ -90,6 +93,8 @@ pub type Alteration =
   | drop_default(column: Text)
   | backfill(column: Text)
   | backfill_from(column: Text, source: Text)
+  | create_trigger(column: Text, source: Text)
+  | drop_trigger(column: Text, source: Text)
 
 pub Action is Shown {
   fn text(self) -> Text {
@@ -108,6 +113,9 @@ pub Action is Shown {
       :alter(name, :drop_default(column)) => "drop default {name}.{column}"
       :alter(name, :backfill(column)) => "backfill {name}.{column}"
       :alter(name, :backfill_from(column, source)) => "backfill {name}.{column} from {source}"
+      :alter(name, :create_trigger(column, source)) =>
+        "create trigger {name}.{column} from {source}"
+      :alter(name, :drop_trigger(column, source)) => "drop trigger {name}.{column} from {source}"
     }
   }
 }

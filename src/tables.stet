@@ -31,12 +31,16 @@ pub type Refusal =
   | not_a_copy(column: Text, source: Text)
   | needs_source(column: Text)
   | no_current_copy(column: Text)
+  | has_trigger(column: Text)
+  | no_trigger
+  | used_by_trigger(column: Text)
 
 // Says whether the rows are what's in the way.
 pub fn Refusal.is_due_to_data(self) -> Bool {
   match self {
     :has_nulls(_, _) | :is_stale(_, _) | :needs_source(_) | :no_current_copy(_) => true
     :no_column(_) | :name_taken(_) | :already_so | :not_a_copy(_, _) => false
+    :has_trigger(_) | :no_trigger | :used_by_trigger(_) => false
     :required_too_soon(_) => false  // It depends on the new column's attributes alone.
   }
 }
@@ -46,6 +50,7 @@ pub type Table {
   pub readonly columns: Map<Text, Column> = Map(),
   pub readonly nulls: Map<Text, Cause> = Map(),
   pub readonly stale: Map<Text, Cause> = Map(),
+  pub readonly triggers: Map<Text, Text> = Map(),  // For each column that has one, its source.
   pub readonly next_column_id: Int = 0,
 }
   claim every name, column in @columns {
@@ -53,6 +58,14 @@ pub type Table {
   }
   claim every name, _ in @nulls { @columns.has(name) }
   claim every name, _ in @stale { @columns.has(name) }
+
+  // A trigger joins two copies of the same data, and neither is taken from under it.
+  claim every name, source in @triggers {
+    name != source
+      and @columns.get(name) is some(column)
+      and @columns.get(source) is some(other)
+      and column.origin == other.origin
+  }
 
   // Each id is given out once.
   claim every _, column in @columns { column.origin <= column.id < @next_column_id }
@@ -131,6 +144,11 @@ pub fn Table.alter(edit self, alteration: Alteration) {
     }
   }
 
+  // Creating a trigger mends no old row.
+  claim if alteration is :create_trigger(_, _) {
+    identical(@nulls, old @nulls) and identical(@stale, old @stale)
+  }
+
   // An optional column can be made required exactly when it's complete.
   claim if alteration is :make_required(name) {
     succeeds == ((old self).is_complete(name) and not (old self).requires(name))
@@ -166,13 +184,15 @@ pub fn Table.alter(edit self, alteration: Alteration) {
     :drop_default(name) => @set_default(name, false)
     :backfill(name) => @fill_nulls(name)
     :backfill_from(name, source) => @copy_from(name, source)
+    :create_trigger(name, source) => @create_trigger(name, source)
+    :drop_trigger(name, source) => @drop_trigger(name, source)
   }
 }
 
 // Records what a query of this table may do to its rows.
 pub fn Table.expose_to(edit self, version: Str, query: Query) {
   claim identical(@columns, old @columns) and @id == old @id
-  claim @next_column_id == old @next_column_id
+  claim identical(@triggers, old @triggers) and @next_column_id == old @next_column_id
   claim accounts_for(self, query)
 
   // No copy counts as current if it may be null where another current copy has a value.
@@ -270,6 +290,19 @@ pub fn Table.copies_of(self, column: Column) -> List<Text> {
 
 fn Table.column(self, name: Str) -> Column { @columns.get(name) else fail Refusal.no_column(name) }
 
+// Triggers go by their columns' names, so a column can't lose its name while one uses it.
+fn Table.check_unused(self, name: Str) {
+  if @triggers.any((target, source) => target == name or source == name) {
+    fail Refusal.used_by_trigger(name)
+  }
+}
+
+fn Table.check_copies(self, name: Str, source: Str) {
+  if @column(name).origin != @column(source).origin or source == name {
+    fail Refusal.not_a_copy(name, source)
+  }
+}
+
 fn Table.declare(edit self, declared: ColumnDeclaration, nulls: Cause?, stale: Cause?) {
   require nulls is none or not declared.is_required
 
@@ -302,6 +335,7 @@ fn Table.add(edit self, declared: ColumnDeclaration) {
 // Even a stale column may have the only good value of some row, unless a copy is current.
 fn Table.drop_column(edit self, name: Str) {
   copies = @copies_of(@column(name))
+  @check_unused(name)
   if not copies.is_empty() and copies.all(other => @stale.has(other)) {
     fail Refusal.no_current_copy(name)
   }
@@ -313,6 +347,7 @@ fn Table.drop_column(edit self, name: Str) {
 
 fn Table.rename(edit self, name: Str, new_name: Str) {
   column = @column(name)
+  @check_unused(name)
   if @columns.has(new_name) { fail Refusal.name_taken(new_name) }
   @columns.swap_remove(name)
   @columns[new_name] = column
@@ -355,19 +390,29 @@ fn mark_all(edit causes: Map<Text, Cause>, names: [Text], cause: Cause) {
 
 // Overwrites the column in every row, so it ends up exactly as good as its source.
 fn Table.copy_from(edit self, name: Str, source: Str) {
-  column = @column(name)
-  if @column(source).origin != column.origin or source == name {
-    fail Refusal.not_a_copy(name, source)
-  }
-
+  @check_copies(name, source)
   if @stale.get(source) is some(cause) { fail Refusal.is_stale(source, cause) }
-  if column.is_required and @nulls.get(source) is some(cause) {
+  if @columns[name].is_required and @nulls.get(source) is some(cause) {
     fail Refusal.has_nulls(source, cause)
   }
 
   nulls: Cause? = if @nulls.has(source) { :nulls_in_source(source) } else { none }
   set_cause(edit @nulls, name, nulls)
   @stale.swap_remove(name)
+}
+
+// This changes what later writes do, and none of the rows that are there.
+fn Table.create_trigger(edit self, name: Str, source: Str) {
+  @check_copies(name, source)
+  if @triggers.has(name) { fail Refusal.has_trigger(name) }
+  @triggers[name] = source
+}
+
+fn Table.drop_trigger(edit self, name: Str, source: Str) {
+  _ = @column(name)
+  _ = @column(source)
+  if @triggers.get(name) != source { fail Refusal.no_trigger }
+  @triggers.swap_remove(name)
 }
 
 fn set_cause(edit causes: Map<Text, Cause>, name: Str, cause: Cause?) {

@@ -121,3 +121,32 @@ test "copies that an insert leaves out agree only if their defaults do" {
   expect spoiled("a default; b copy of a synced", "insert into t ()").1 == "b"
   expect spoiled("a; b copy of a synced default", "insert into t ()").1 == "b"
 }
+
+test "a trigger joins two copies, and a column has at most one" {
+  var t = table_of("a; b copy of a; c copy of b; other")
+  verb = each("create", "drop")
+  expect t.run("{verb} trigger t.x from y") fails Refusal.no_column("x")
+  expect t.run("{verb} trigger t.b from y") fails Refusal.no_column("y")
+
+  t.run("create trigger t.a from c")
+  expect t.run("create trigger t.a from other") fails Refusal.not_a_copy("a", "other")
+  expect t.run("create trigger t.a from a") fails Refusal.not_a_copy("a", "a")
+  expect t.run("create trigger t.a from b") fails Refusal.has_trigger("a")
+  expect t.run("create trigger t.a from c") fails Refusal.has_trigger("a")
+  expect t.run("drop trigger t.a from b") fails Refusal.no_trigger
+  expect t.run("drop trigger t.a from other") fails Refusal.no_trigger
+  expect t.run("drop trigger t.c from a") fails Refusal.no_trigger
+  t.run("drop trigger t.a from c")
+  expect t.triggers.is_empty()
+}
+
+test "a column at either end of a trigger can't be dropped or renamed, whatever else is wrong" {
+  var t = table_of("a; b copy of a; c copy of a")
+  t.run("create trigger t.b from a")
+  name = each("a", "b")
+  expect t.run("drop column t.{name}") fails Refusal.used_by_trigger(name)
+  expect t.run("rename column t.{name} to c") fails Refusal.used_by_trigger(name)
+  t.run("rename column t.c to d")
+  t.run("drop trigger t.b from a")
+  t.run("rename column t.{name} to c")
+}

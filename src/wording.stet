@@ -61,6 +61,9 @@ fn table_refusal(name: Str, reason: tables.Refusal) -> Text {
     :not_a_copy(column, source) => "{name}.{column} isn't declared as a copy of {source}"
     :needs_source(column) => "{name}.{column} is a stale copy, so say what to backfill it from"
     :no_current_copy(column) => "{name}.{column} has data that its copies lack"
+    :has_trigger(column) => "{name}.{column} has a trigger already"
+    :no_trigger => "there's no such trigger"
+    :used_by_trigger(column) => "{name}.{column} is used by a trigger"
   }
 }
 
