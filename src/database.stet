@@ -56,6 +56,7 @@ pub fn Database.adopt(edit self, declared: TableDeclaration) {
     not (old @schema).has(declared.name)
       and @schema.get(declared.name) is some(made)
       and is_found(made, declared.columns)
+      and made.triggers.is_empty()
       and every other: Text {
         other == declared.name or identical(@schema.get(other), (old @schema).get(other))
       }

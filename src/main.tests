@@ -384,3 +384,18 @@ test "each refusal that has to do with a trigger is explained" with scenarios {
     """
   check_report(plan, expected, exit_code: 1)
 }
+
+test "a second starting trigger into a column exits with 2" with scenarios {
+  plan = """
+    table t \{ a; b copy of a; c copy of a }
+    trigger t.b from a
+    trigger t.b from c
+    version v1 \{ show: select a? from t }
+    plan from v1 \{
+    }
+    """
+  with_tool(() => {
+    write_file("plan.roll", plan)
+    expect run_command("plan.roll") == input_error("plan.roll:3: t.b has a trigger already")
+  })
+}

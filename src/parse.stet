@@ -5,7 +5,11 @@ import ./syntax {
   TableDeclaration, TriggerDeclaration, VersionDeclaration, VersionEntry, Write,
 }
 
-pub type Declaration = starting_table(TableDeclaration) | version(VersionDeclaration) | plan(Plan)
+pub type Declaration =
+  | starting_table(TableDeclaration)
+  | starting_trigger(TriggerDeclaration)
+  | version(VersionDeclaration)
+  | plan(Plan)
 
 pub fn parse(file: Str, text: Str) -> List<Declaration> {
   var reader = Reader.new(file, text)
@@ -14,6 +18,7 @@ pub fn parse(file: Str, text: Str) -> List<Declaration> {
 
 fn parse_declaration(edit reader: Reader) -> Declaration {
   if reader.eat("table") { return :starting_table(parse_table(edit reader)) }
+  if reader.eat("trigger") { return :starting_trigger(parse_trigger(edit reader)) }
   if reader.eat("version") { return :version(parse_version(edit reader)) }
   if reader.eat("plan") { return :plan(parse_plan(edit reader)) }
   fail reader.unexpected("'table', 'version' or 'plan'")

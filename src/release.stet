@@ -2,7 +2,7 @@
 import ./database { Database }
 import ./effects { is_exposed, is_found }
 import ./parse { Declaration }
-import ./syntax { InputError, Plan, Step, VersionDeclaration }
+import ./syntax { Action, InputError, Plan, Step, TriggerDeclaration, VersionDeclaration }
 import ./tables { Table }
 import ./versions { Versions, are_versions_of, resolve }
 import ./wording
@@ -23,6 +23,21 @@ pub spec fn has_tables(schema: Map<Text, Table>, declarations: [Declaration]) ->
     }
 }
 
+// The tables have the declared triggers and no others, in whatever order those came.
+pub spec fn has_triggers(schema: Map<Text, Table>, triggers: [TriggerDeclaration]) -> Bool {
+  (every declared in triggers {
+    schema.get(declared.table_name) is some(owner)
+      and owner.triggers.get(declared.column) == declared.source
+  })
+    and every table_name, owner in schema {
+      every name, _ in owner.triggers {
+        any declared in triggers {
+          declared.table_name == table_name and declared.column == name
+        }
+      }
+    }
+}
+
 // The named versions are live with all of their queries, and no others are.
 pub spec fn are_just(live: Versions, names: [Text], declared: Versions) -> Bool {
   every name: Text {
@@ -33,6 +48,14 @@ pub spec fn are_just(live: Versions, names: [Text], declared: Versions) -> Bool 
 
 pub spec fn versions_in(declarations: [Declaration]) -> [VersionDeclaration] {
   declarations.flat_map(declaration => if declaration is :version(declared) {
+    [declared]
+  } else {
+    []
+  })
+}
+
+pub spec fn triggers_in(declarations: [Declaration]) -> [TriggerDeclaration] {
+  declarations.flat_map(declaration => if declaration is :starting_trigger(declared) {
     [declared]
   } else {
     []
@@ -59,11 +82,14 @@ pub fn assemble(declarations: [Declaration]) -> Release {
   // The tables are as they're declared, less what the starting versions spoil.
   claim if succeeds {
     any found: Map<Text, Table> {
-      has_tables(found, declarations) and is_exposed(found, result.start.live, result.start.schema)
+      has_tables(found, declarations)
+        and has_triggers(found, triggers_in(declarations))
+        and is_exposed(found, result.start.live, result.start.schema)
     }
   }
 
   var start = Database(), declared_versions = List<VersionDeclaration>(), plans = List<Plan>()
+  var triggers = List<TriggerDeclaration>()
   for at, declaration in declarations {
     invariant start.live.is_empty() and has_tables(start.schema, declarations[..at])
     invariant every done in declarations[..at] {
@@ -71,13 +97,26 @@ pub fn assemble(declarations: [Declaration]) -> Release {
     }
 
     invariant declared_versions == versions_in(declarations[..at])
+    invariant triggers == triggers_in(declarations[..at]) and has_triggers(start.schema, [])
 
     match declaration {
       :starting_table(declared) => start.adopt(declared) catch e {
         fail InputError { at: declared.at, message: wording.refusal(e) }
       }
+      :starting_trigger(declared) => triggers.push(declared)
       :version(declared) => declared_versions.push(declared)
       :plan(plan) => plans.push(plan)
+    }
+  }
+
+  // A trigger may come ahead of its table, and has to be there before any version writes.
+  for at, declared in triggers {
+    invariant start.live.is_empty() and has_tables(start.schema, declarations)
+    invariant has_triggers(start.schema, triggers[..at])
+
+    creation = Action.alter(declared.table_name, :create_trigger(declared.column, declared.source))
+    start.apply(creation, Map()) catch e {
+      fail InputError { at: declared.at, message: wording.refusal(e) }
     }
   }
 

@@ -28,3 +28,16 @@ test "there has to be one plan, and a start that makes sense" {
   expect error_in(`table t { a; a }`) == "in:1: t.a exists already"
   expect error_in(`table t { a copy of b }`) == "in:1: there's no column t.b"
 }
+
+test "a starting trigger may come ahead of its table, and makes nothing complete" {
+  text = `trigger t.b from a; plan from v {}; version v {}; table t { a required; b copy of a }`
+  t = assemble(parse.parse("in", text)).start.schema["t"]
+  expect t.triggers["b"] == "a" and t.nulls.keys() == ["b"] and t.stale.keys() == ["b"]
+}
+
+test "a starting trigger that would be refused as a step is an error at its line" {
+  start = "table t \{ a; b copy of a; c }; version v \{}; plan from v \{ add column t.d copy of a }"
+  expect error_in("{start}\ntrigger u.b from a") == "in:2: there's no table u"
+  expect error_in("{start}\ntrigger t.d from a") == "in:2: there's no column t.d"
+  expect error_in("{start}\ntrigger t.c from a") == "in:2: t.c isn't declared as a copy of a"
+}

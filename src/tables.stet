@@ -79,12 +79,16 @@ pub type Table {
 // A table that has rows already, which are only as good as its declaration says.
 pub fn Table.existing(id: Int, columns: [ColumnDeclaration]) -> Table {
   claim succeeds == can_declare(columns)
-  claim if succeeds { result.id == id and is_found(result, columns) }
+  claim if succeeds {
+    result.id == id and is_found(result, columns) and result.triggers.is_empty()
+  }
 
   var made = Table { id }
   for at, column in columns {
     invariant made.id == id and made.next_column_id == at
-    invariant can_declare(columns[..at]) and is_found(made, columns[..at])
+    invariant can_declare(columns[..at])
+      and is_found(made, columns[..at])
+      and made.triggers.is_empty()
 
     made.declare(
       column,
