@@ -92,3 +92,23 @@ test "a table's triggers follow it when it's renamed, and go when it's dropped" 
   database.run(["drop table u", `create table u { a; b copy of a }`])
   expect database.schema["u"].triggers.is_empty()
 }
+
+test "a trigger can fill a required column, and an insert that it always breaks spoils nothing" {
+  var database = with_new_copy()
+  database.run(["create trigger t.b from a", "create trigger t.a from b", "backfill t.b from a"])
+  database.run(["require t.b", "deploy new"])
+  expect database.faults().is_empty()
+
+  // The null that t.x gets takes the place of t.y's default.
+  database.run([
+    "drop table t",
+    "retire new",
+    "retire old",
+    `create table t { a; x; y copy of x required default }`,
+    "create trigger t.y from x",
+    "deploy old",
+  ])
+  expect database.faults().map(found => found.fault) is [:leaves_required_null(name)]
+    and name.column == "y"
+  expect database.schema["t"].nulls.is_empty()
+}

@@ -8,44 +8,92 @@ pub spec fn sets(query: Query, name: Text) -> Bool {
   any write in query.writes { write.column == name }
 }
 
-// The query inserts a row that has no value for the column.
-pub spec fn omits(query: Query, name: Text, column: Column) -> Bool {
-  query.verb == :insert and not column.has_default and not sets(query, name)
+pub spec fn sets_null(query: Query, name: Text) -> Bool {
+  any write in query.writes { write.column == name and write.may_be_null }
 }
 
-// The query may try to store a null in the column.
-pub spec fn leaves_null(query: Query, name: Text, column: Column) -> Bool {
-  (any write in query.writes { write.column == name and write.may_be_null })
-    or omits(query, name, column)
+pub spec fn sets_a_copy(query: Query, column: Column, columns: Map<Text, Column>) -> Bool {
+  any name, other in columns { other.origin == column.origin and sets(query, name) }
 }
 
-pub spec fn leaves_stale(
-  query: Query,
-  name: Text,
-  column: Column,
-  columns: Map<Text, Column>,
-) -> Bool {
-  skips(query, name, column, columns) or blanks_alone(query, name, column, columns)
+// The column, then its trigger's source, then that one's, and so on, with no column twice.
+pub spec fn trail(triggers: Map<Text, Text>, name: Text) -> [Text] {
+  trail_within(triggers, name, triggers.size)
 }
 
-// The query may store a null in this copy, on a call that gives another copy a value.
-spec fn blanks_alone(query: Query, name: Text, column: Column, columns: Map<Text, Column>) -> Bool {
-  not column.is_required and leaves_null(query, name, column) and any other_name, other in columns {
-    other.origin == column.origin
-      and sets(query, other_name)
-      and not leaves_null(query, other_name, other)
+pub spec fn trail_within(triggers: Map<Text, Text>, name: Text, hops: Int) -> [Text] {
+  if hops <= 0 { return [name] }
+  nearer = trail_within(triggers, name, hops - 1)
+  if nearer.last() is some(last) and triggers.get(last) is some(source) and not nearer.has(source) {
+    nearer + [source]
+  } else {
+    nearer
   }
 }
 
-// The query writes another copy of the column's data, and not this one. Or it inserts a row without
-// this one, whose default then differs from that of the oldest copy.
-spec fn skips(query: Query, name: Text, column: Column, columns: Map<Text, Column>) -> Bool {
-  not sets(query, name) and any other_name, other in columns {
+// Triggers carry a write to `source` on to this other column.
+pub spec fn reaches(owner: Table, source: Text, name: Text) -> Bool {
+  name != source and trail(owner.triggers, name).has(source)
+}
+
+// The query names the column. Or it inserts a row and names no copy, and this is the oldest.
+pub spec fn fires(query: Query, name: Text, columns: Map<Text, Column>) -> Bool {
+  sets(query, name)
+    or (query.verb == :insert
+      and columns.get(name) is some(column)
+      and is_oldest(column, columns)
+      and not sets_a_copy(query, column, columns))
+}
+
+// The column whose value this one ends up with. That's itself, unless a trigger writes it.
+pub spec fn supplier(
+  query: Query,
+  name: Text,
+  columns: Map<Text, Column>,
+  triggers: Map<Text, Text>,
+) -> Text {
+  trail(triggers, name).first_where(source => fires(query, source, columns)) else name
+}
+
+// The query inserts a row that has no value for the column.
+pub spec fn omits(query: Query, name: Text, owner: Table) -> Bool {
+  source = supplier(query, name, owner.columns, owner.triggers)
+  query.verb == :insert and not sets(query, source) and not has_default(owner, source)
+}
+
+spec fn has_default(owner: Table, name: Text) -> Bool {
+  owner.columns.get(name) is some(column) and column.has_default
+}
+
+// The query may try to store a null in the column.
+pub spec fn leaves_null(query: Query, name: Text, owner: Table) -> Bool {
+  sets_null(query, supplier(query, name, owner.columns, owner.triggers))
+    or omits(query, name, owner)
+}
+
+pub spec fn leaves_stale(query: Query, name: Text, column: Column, owner: Table) -> Bool {
+  skips(query, name, column, owner) or blanks_alone(query, name, column, owner)
+}
+
+// The query may store a null in this copy, on a call that gives another copy a value.
+spec fn blanks_alone(query: Query, name: Text, column: Column, owner: Table) -> Bool {
+  not column.is_required
+    and leaves_null(query, name, owner)
+    and any other_name, other in owner.columns {
+      other.origin == column.origin and sets(query, other_name) and not sets_null(query, other_name)
+    }
+}
+
+// The query writes another copy of the column's data, and that doesn't get to this one. Or it
+// inserts a row without this one, whose default then differs from that of the oldest copy.
+spec fn skips(query: Query, name: Text, column: Column, owner: Table) -> Bool {
+  source = supplier(query, name, owner.columns, owner.triggers)
+  not sets(query, source) and any other_name, other in owner.columns {
     other.origin == column.origin
       and (sets(query, other_name)
         or (query.verb == :insert
-          and other.has_default != column.has_default
-          and is_oldest(other, columns)))
+          and other.has_default != has_default(owner, source)
+          and is_oldest(other, owner.columns)))
   }
 }
 
@@ -57,15 +105,15 @@ pub spec fn is_oldest(column: Column, columns: Map<Text, Column>) -> Bool {
 // database itself keeps a required column filled.
 pub spec fn accounts_for(target: Table, query: Query) -> Bool {
   every name, column in target.columns {
-    (target.nulls.has(name) or column.is_required or not leaves_null(query, name, column))
-      and (target.stale.has(name) or not leaves_stale(query, name, column, target.columns))
+    (target.nulls.has(name) or column.is_required or not leaves_null(query, name, target))
+      and (target.stale.has(name) or not leaves_stale(query, name, column, target))
   }
 }
 
 // The query gives a value to every required column that it has to.
-pub spec fn meets_requirements(query: Query, columns: Map<Text, Column>) -> Bool {
-  every name, column in columns {
-    not (column.is_required and leaves_null(query, name, column))
+pub spec fn meets_requirements(query: Query, target: Table) -> Bool {
+  every name, column in target.columns {
+    not (column.is_required and leaves_null(query, name, target))
   }
 }
 
@@ -79,13 +127,13 @@ pub spec fn names_exist(query: Query, schema: Map<Text, Table>) -> Bool {
 
 // The database accepts every call of the query.
 pub spec fn runs(query: Query, schema: Map<Text, Table>) -> Bool {
-  names_exist(query, schema) and meets_requirements(query, schema[query.table_name].columns)
+  names_exist(query, schema) and meets_requirements(query, schema[query.table_name])
 }
 
 // The database accepts at least those calls of the query that write no null.
 pub spec fn may_run(query: Query, schema: Map<Text, Table>) -> Bool {
   names_exist(query, schema) and every name, column in schema[query.table_name].columns {
-    not (column.is_required and omits(query, name, column))
+    not (column.is_required and omits(query, name, schema[query.table_name]))
   }
 }
 

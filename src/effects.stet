@@ -225,7 +225,7 @@ pub spec fn writes_null(
       and may_run(query, schema)
       and schema[table_name].columns.get(name) is some(column)
       and not column.is_required
-      and leaves_null(query, name, column)
+      and leaves_null(query, name, schema[table_name])
   }
 }
 
@@ -240,7 +240,7 @@ pub spec fn outdates(
     query.table_name == table_name
       and may_run(query, schema)
       and schema[table_name].columns.get(name) is some(column)
-      and leaves_stale(query, name, column, schema[table_name].columns)
+      and leaves_stale(query, name, column, schema[table_name])
   }
 }
 

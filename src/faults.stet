@@ -1,7 +1,7 @@
 // Checks one query against the tables as they stand.
 import ./definitions { is_valid, may_run, meets_requirements, reads_good_data, runs }
 import ./syntax { ColumnName, Query }
-import ./tables { Cause, Table, is_omitted, may_leave_null }
+import ./tables { Cause, Table }
 
 pub type Fault =
   | no_table(table_name: Text)
@@ -37,7 +37,7 @@ pub fn may_go_through(query: Query, schema: Map<Text, Table>) -> Bool {
   query.reads.all(read => has_column(schema, read.name))
     and query.writes.all(write => target.columns.has(write.column))
     and target.columns.all(
-      (name, column) => not (column.is_required and is_omitted(query, name, column))
+      (name, column) => not (column.is_required and target.is_omitted(query, name))
     )
 }
 
@@ -46,11 +46,11 @@ fn has_column(schema: Map<Text, Table>, name: ColumnName) -> Bool {
 }
 
 fn unmet_requirements(query: Query, target: Table) -> List<Fault> {
-  claim result.is_empty() == meets_requirements(query, target.columns)
+  claim result.is_empty() == meets_requirements(query, target)
 
   var faults = List<Fault>()
   for name, column in target.columns {
-    if column.is_required and may_leave_null(query, name, column) {
+    if column.is_required and target.may_leave_null(query, name) {
       faults.push(:leaves_required_null(ColumnName { table_name: query.table_name, column: name }))
     }
   }

@@ -66,6 +66,10 @@ pub data Query {
 
 pub fn Query.writes_to(self, column: Str) -> Bool { @writes.any(write => write.column == column) }
 
+pub fn Query.may_write_null_to(self, column: Str) -> Bool {
+  @writes.any(write => write.may_be_null and write.column == column)
+}
+
 // A version has its base's queries, except those that it removes or declares again.
 pub data VersionDeclaration { name: Text, base: Text?, entries: List<VersionEntry>, at: Location }
 pub type VersionEntry = query(Frozen<Query>) | remove(name: Text, at: Location)

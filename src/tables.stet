@@ -2,7 +2,8 @@
 part proofs/tables
 
 import ./definitions {
-  accounts_for, is_oldest, leaves_null, leaves_stale, omits, remembers, strands_data,
+  accounts_for, fires, is_oldest, leaves_null, leaves_stale, omits, reaches, remembers, sets,
+  sets_a_copy, strands_data, supplier, trail,
 }
 import ./effects {
   are_copies, can_alter, can_alter_but_for_data, can_declare, is_altered, is_created, is_found,
@@ -201,13 +202,20 @@ pub fn Table.expose_to(edit self, version: Str, query: Query) {
 
   // No copy counts as current if it may be null where another current copy has a value.
   claim every name, column in @columns {
-    every other_name, other in @columns {
+    every other_name, _ in @columns {
       if are_copies(self, name, other_name)
           and not column.is_required
-          and leaves_null(query, name, column)
-          and not leaves_null(query, other_name, other) {
+          and leaves_null(query, name, self)
+          and not leaves_null(query, other_name, self) {
         @stale.has(name) or @stale.has(other_name)
       }
+    }
+  }
+
+  // Nor does one count as current if the query writes its data, and that doesn't get to it.
+  claim every name, column in @columns {
+    if sets_a_copy(query, column, @columns) and not @stale.has(name) {
+      sets(query, name) or any write in query.writes { reaches(self, write.column, name) }
     }
   }
 
@@ -217,67 +225,114 @@ pub fn Table.expose_to(edit self, version: Str, query: Query) {
       == ((old @nulls).has(name)
         or (@columns.get(name) is some(column)
           and not column.is_required
-          and leaves_null(query, name, column)))
+          and leaves_null(query, name, self)))
   }
 
   claim every name: Text {
     @stale.has(name)
       == ((old @stale).has(name)
-        or (@columns.get(name) is some(column) and leaves_stale(query, name, column, @columns)))
+        or (@columns.get(name) is some(column) and leaves_stale(query, name, column, self)))
   }
 
-  proof disagreement_is_stale(query, @columns)
+  proof disagreement_is_stale(query, self)
   for name, column in @columns {
-    if not column.is_required and may_leave_null(query, name, column) and not @nulls.has(name) {
+    if not column.is_required and @may_leave_null(query, name) and not @nulls.has(name) {
       @nulls[name] = :writer(version, query.name)
     }
 
-    if may_leave_stale(query, name, column, @columns) and not @stale.has(name) {
+    if @may_leave_stale(query, name, column) and not @stale.has(name) {
       @stale[name] = :writer(version, query.name)
     }
   }
 }
 
-pub fn may_leave_null(query: Query, name: Text, column: Column) -> Bool {
-  claim result == leaves_null(query, name, column)
+pub fn Table.may_leave_null(self, query: Query, name: Text) -> Bool {
+  require @columns.has(name)
+  claim result == leaves_null(query, name, self)
 
-  query.writes.any(write => write.may_be_null and write.column == name)
-    or is_omitted(query, name, column)
+  query.may_write_null_to(@supplier(query, name)) or @is_omitted(query, name)
 }
 
-pub fn is_omitted(query: Query, name: Text, column: Column) -> Bool {
-  claim result == omits(query, name, column)
+pub fn Table.is_omitted(self, query: Query, name: Text) -> Bool {
+  require @columns.has(name)
+  claim result == omits(query, name, self)
 
-  query.verb == :insert and not column.has_default and not query.writes_to(name)
+  if query.verb != :insert { return false }
+  source = @supplier(query, name)
+  not query.writes_to(source) and not @columns[source].has_default
 }
 
-fn may_leave_stale(query: Query, name: Text, column: Column, columns: Map<Text, Column>) -> Bool {
-  claim result == leaves_stale(query, name, column, columns)
+fn Table.may_leave_stale(self, query: Query, name: Text, column: Column) -> Bool {
+  proved require @columns.has(name)
+  claim result == leaves_stale(query, name, column, self)
 
   // The database rejects a call that would give a required column null.
-  if query.writes_to(name) {
+  source = @supplier(query, name)
+  if query.writes_to(source) {
     return not column.is_required
-      and may_leave_null(query, name, column)
-      and columns.any(
+      and query.may_write_null_to(source)
+      and @columns.any(
         (other_name, other) => other.origin == column.origin
           and query.writes_to(other_name)
-          and not may_leave_null(query, other_name, other)
+          and not query.may_write_null_to(other_name)
       )
   }
 
-  for other_name, other in columns {
+  for other_name, other in @columns {
     if other.origin != column.origin { continue }
     if query.writes_to(other_name) { return true }
 
     // Where an insert names no copy, the right value is what the oldest one gets.
     if query.verb == :insert
-        and other.has_default != column.has_default
-        and columns.all((_, third) => third.origin != other.origin or third.id >= other.id) {
+        and other.has_default != @columns[source].has_default
+        and @is_oldest(other) {
       return true
     }
   }
 
   false
+}
+
+// Returns the column whose value this one ends up with. That's itself, unless a trigger writes it.
+fn Table.supplier(self, query: Query, name: Text) -> Str {
+  claim result == supplier(query, name, @columns, @triggers)
+  claim result == name or are_copies(self, name, result)
+
+  if not @triggers.has(name) { return name }
+  for source in @trail(name) {
+    if @fires(query, source) { return source }
+  }
+
+  name
+}
+
+// Says whether the query itself sets off the triggers that have this column as their source.
+fn Table.fires(self, query: Query, name: Str) -> Bool {
+  claim result == fires(query, name, @columns)
+
+  query.writes_to(name)
+    or (query.verb == :insert
+      and @columns.get(name) is some(column)
+      and @is_oldest(column)
+      and not @columns.any(
+        (other_name, other) => other.origin == column.origin and query.writes_to(other_name)
+      ))
+}
+
+// Returns the column, then its trigger's source, then that one's, until they end or come around.
+fn Table.trail(self, name: Str) -> List<Str> {
+  claim result == trail(@triggers, name)
+
+  var found: List<Str> = [name]
+  while @triggers.get(found[found.size - 1]) is some(source) and not found.has(source) {
+    found.push(source)
+  }
+
+  found
+}
+
+fn Table.is_oldest(self, column: Column) -> Bool {
+  @columns.all((_, other) => other.origin != column.origin or other.id >= column.id)
 }
 
 // Returns the other columns that hold the same data as this one.

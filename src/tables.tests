@@ -5,6 +5,12 @@ fn Table.run(edit self, step: Str) {
   @alter(alteration)
 }
 
+fn with_triggers(columns: Str, triggers: [Str]) -> Table {
+  var t = table_of(columns)
+  for trigger in triggers { t.run("create trigger t.{trigger}") }
+  t
+}
+
 test "a starting column is only as complete as it's declared" {
   t = table_of("a required; b filled; c default; d copy of a filled; e copy of c synced")
   expect t.nulls.keys() == ["c", "e"]
@@ -77,8 +83,8 @@ test "a renamed column keeps its state and its copies" {
 }
 
 // Returns the columns that the query may leave null, and those that it may leave stale.
-fn spoiled(columns: Str, query: Str) -> (Text, Text) {
-  var t = table_of(columns)
+fn spoiled(columns: Str, query: Str, triggers: [Str] = []) -> (Text, Text) {
+  var t = with_triggers(columns, triggers)
   t.expose_to("v", query_of(query))
   (blamed_on_writer(t.nulls), blamed_on_writer(t.stale))
 }
@@ -149,4 +155,37 @@ test "a column at either end of a trigger can't be dropped or renamed, whatever 
   t.run("rename column t.c to d")
   t.run("drop trigger t.b from a")
   t.run("rename column t.{name} to c")
+}
+
+const three_copies = "a filled; b copy of a filled synced; c copy of a filled synced"
+
+test "triggers carry a write one way, along a chain or around a loop" {
+  chain = ["b from a", "c from b"]
+  expect spoiled(three_copies, "insert into t (a)", chain) == ("", "")
+  expect spoiled(three_copies, "update t set a?", chain) == ("a b c", "")
+  expect spoiled(three_copies, "update t set b", chain) == ("", "a")
+  expect spoiled(three_copies, "insert into t (c)", chain) == ("a b", "a b")
+  expect spoiled(three_copies, "update t set {each("a", "b", "c")}", [
+    "b from a", "c from b", "a from c",
+  ]) == ("", "")
+  expect spoiled(three_copies, "update t set c", ["b from a", "a from b"]) == ("", "a b")
+}
+
+test "a column that the query names keeps its value, and passes that one on" {
+  chain = ["b from a", "c from b"]
+  expect spoiled(three_copies, "update t set a, b?", chain) == ("b c", "b c")
+  expect spoiled(three_copies, "update t set a?, b", chain) == ("a", "a")
+}
+
+test "where an insert names no copy, triggers carry the oldest one's default or its null" {
+  insert = "insert into t ()"
+  with_default = "a filled default; b copy of a filled synced; c copy of a filled synced"
+  expect spoiled(with_default, insert, ["b from a", "c from b"]) == ("", "")
+  expect spoiled(with_default, insert, ["b from a"]) == ("c", "c")
+  expect spoiled(with_default, "insert into t (c)", ["b from a"]) == ("b", "a b")
+
+  // The default of a newer copy is carried nowhere.
+  without = "a filled; b copy of a filled synced default; c copy of a filled synced"
+  expect spoiled(without, insert, ["b from a"]) == ("a b c", "")
+  expect spoiled(without, insert, ["a from b", "c from b"]) == ("a c", "b")
 }

@@ -2,22 +2,20 @@
 part of tables
 
 // Of two copies that a query treats differently as to nulls, it leaves at least one stale.
-proof fn disagreement_is_stale(query: Query, columns: Map<Text, Column>) {
-  require every _, column in columns { column.origin <= column.id }
-  claim every name, column in columns {
-    every other_name, other in columns {
+proof fn disagreement_is_stale(query: Query, owner: Table) {
+  claim every name, column in owner.columns {
+    every other_name, other in owner.columns {
       if column.origin == other.origin
           and not column.is_required
-          and leaves_null(query, name, column)
-          and not leaves_null(query, other_name, other) {
-        leaves_stale(query, name, column, columns)
-          or leaves_stale(query, other_name, other, columns)
+          and leaves_null(query, name, owner)
+          and not leaves_null(query, other_name, owner) {
+        leaves_stale(query, name, column, owner) or leaves_stale(query, other_name, other, owner)
       }
     }
   }
 
-  prove every _, column in columns { has_oldest_copy(columns, column.origin) } by {
-    oldest_exists(columns, column)
+  prove every _, column in owner.columns { has_oldest_copy(owner.columns, column.origin) } by {
+    oldest_exists(owner.columns, column)
   }
 }
 
