@@ -2,8 +2,8 @@
 part proofs/database
 
 import ./definitions {
-  accounts_for, accounts_for_writers, alteration_of, is_valid, may_run, only_spoils, remembers,
-  runs, table_name_after,
+  accounts_for, accounts_for_writers, alteration_of, is_valid, may_run, only_spoils, reaches,
+  remembers, runs, table_name_after,
 }
 import ./effects {
   can_take, can_take_but_for_data, have_run, is_changed, is_deployed, is_exposed, is_found,
@@ -84,7 +84,8 @@ pub fn Database.apply(edit self, action: Action, declared_versions: Versions) {
 
   claim if succeeds and action is :deploy(_) { is_exposed(old @schema, @live, @schema) }
 
-  // Nothing but its own backfill makes a column complete. Retiring the writer doesn't.
+  // Nothing but a backfill that gets to it makes a column complete. Retiring the writer doesn't,
+  // and nor does creating a trigger.
   claim every table_name, before in old @schema {
     every name, _ in before.columns {
       if @schema.get(table_name) is some(after)
@@ -92,7 +93,7 @@ pub fn Database.apply(edit self, action: Action, declared_versions: Versions) {
           and not before.is_complete(name) {
         action is :alter(altered, :backfill(column) | :backfill_from(column, _))
           and altered == table_name
-          and column == name
+          and (column == name or reaches(before, column, name))
       }
     }
   }

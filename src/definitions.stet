@@ -36,6 +36,16 @@ pub spec fn reaches(owner: Table, source: Text, name: Text) -> Bool {
   name != source and trail(owner.triggers, name).has(source)
 }
 
+// A backfill of `target` from `source` writes this column, itself or by triggers.
+pub spec fn overwrites(owner: Table, target: Text, source: Text, name: Text) -> Bool {
+  name == target or (name != source and reaches(owner, target, name))
+}
+
+// Filling the nulls of `target` fills this current copy's too.
+pub spec fn fills_too(owner: Table, target: Text, name: Text) -> Bool {
+  owner.nulls.has(target) and reaches(owner, target, name) and not owner.stale.has(name)
+}
+
 // The query names the column. Or it inserts a row and names no copy, and this is the oldest.
 pub spec fn fires(query: Query, name: Text, columns: Map<Text, Column>) -> Bool {
   sets(query, name)
@@ -187,7 +197,9 @@ pub spec fn remembers(was: Table, now: Table, name: Text, alteration: Alteration
   match alteration {
     some(:drop(column)) if column == name => not now.columns.has(name)
     some(:backfill(column)) if column == name => not was.stale.has(name)
-    some(:backfill_from(column, source)) if column == name => inherits(was, source, now, name)
+    some(:backfill(column)) if fills_too(was, column, name) => true
+    some(:backfill_from(column, source)) if overwrites(was, column, source, name) =>
+      inherits(was, source, now, name)
     some(:rename(column, new_name)) if column == name => inherits(was, name, now, new_name)
     else => inherits(was, name, now, name)
   }

@@ -1,7 +1,9 @@
 // Which steps are allowed, and exactly what each one does. As in definitions.stet, none of this
 // runs, and none of it calls the code that it judges.
 import ./database { Database }
-import ./definitions { leaves_null, leaves_stale, may_run, only_spoils }
+import ./definitions {
+  fills_too, leaves_null, leaves_stale, may_run, only_spoils, overwrites, reaches,
+}
 import ./syntax { Action, Alteration, ColumnDeclaration, Query }
 import ./tables { Column, Table }
 import ./versions { Versions }
@@ -32,6 +34,12 @@ spec fn is_used_by_trigger(owner: Table, name: Text) -> Bool {
   any target, source in owner.triggers { target == name or source == name }
 }
 
+spec fn overwrites_required(owner: Table, target: Text, source: Text) -> Bool {
+  any name, column in owner.columns {
+    column.is_required and overwrites(owner, target, source, name)
+  }
+}
+
 pub spec fn can_alter(was: Table, alteration: Alteration) -> Bool {
   match alteration {
     :add(added) => not was.columns.has(added.name)
@@ -49,7 +57,7 @@ pub spec fn can_alter(was: Table, alteration: Alteration) -> Bool {
     :backfill(name) => was.columns.has(name) and not was.stale.has(name)
     :backfill_from(name, source) => are_copies(was, name, source)
       and not was.stale.has(source)
-      and not (was.requires(name) and was.nulls.has(source))
+      and not (was.nulls.has(source) and overwrites_required(was, name, source))
     :create_trigger(name, source) => are_copies(was, name, source) and not was.triggers.has(name)
     :drop_trigger(name, source) => was.triggers.get(name) == source
   }
@@ -147,12 +155,16 @@ spec fn facts_after(was: Table, alteration: Alteration, name: Text, facts: Facts
       ..facts,
       column: Column { ..column, has_default: false },
     }
-    :backfill(target) if target == name => Facts { ..facts, has_nulls: false }
+    :backfill(target) if target == name or fills_too(was, target, name) => Facts {
+      ..facts,
+      has_nulls: false,
+    }
+    :backfill(target) if reaches(was, target, name) => facts
     :backfill(target) if are_copies(was, target, name) and was.nulls.has(target) => Facts {
       ..facts,
       is_stale: true,
     }
-    :backfill_from(target, source) if target == name => Facts {
+    :backfill_from(target, source) if overwrites(was, target, source, name) => Facts {
       column,
       has_nulls: was.nulls.has(source),
       is_stale: false,

@@ -566,3 +566,36 @@ test "once a trigger is dropped, creating it again mends no row, in a rollback e
     """
   check_report(plan, expected, exit_code: 1)
 }
+
+test "backfills fire triggers too" with scenarios {
+  plan = """
+    table t \{ a; b copy of a synced; c copy of a synced; d copy of a }
+    version v1 \{ show: select a? from t }
+    plan from v1 \{
+      create trigger t.b from a
+      create trigger t.d from c
+      backfill t.a
+      backfill t.c from a
+    }
+    """
+  expected = """
+    step  live  rollback  action
+       0  v1              start
+       1  v1    yes       create trigger t.b from a
+       2  v1    yes       create trigger t.d from c
+       3  v1    no        backfill t.a
+                            t.a is complete
+                            t.b is complete
+                            t.c may be stale (a was backfilled without it)
+       4  v1    yes       backfill t.c from a
+                            t.c is complete
+                            t.d is complete
+
+    Last step that still permits rollback: 2 (create trigger t.d from c)
+    No rollback after step 3: it doesn't bring back the data of t.c
+    It's possible again after step 4.
+
+    SAFE: every query of every live version is valid at every step.
+    """
+  check_report(plan, expected, exit_code: 0)
+}

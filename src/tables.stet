@@ -2,8 +2,8 @@
 part proofs/tables
 
 import ./definitions {
-  accounts_for, fires, is_oldest, leaves_null, leaves_stale, omits, reaches, remembers, sets,
-  sets_a_copy, strands_data, supplier, trail,
+  accounts_for, fills_too, fires, is_oldest, leaves_null, leaves_stale, omits, overwrites, reaches,
+  remembers, sets, sets_a_copy, strands_data, supplier, trail,
 }
 import ./effects {
   are_copies, can_alter, can_alter_but_for_data, can_declare, is_altered, is_created, is_found,
@@ -145,7 +145,7 @@ pub fn Table.alter(edit self, alteration: Alteration) {
 
   claim if succeeds and alteration is :backfill(filled) and (old @nulls).has(filled) {
     every name: Text {
-      if are_copies(self, filled, name) { @stale.has(name) }
+      if are_copies(self, filled, name) and not reaches(self, filled, name) { @stale.has(name) }
     }
   }
 
@@ -170,8 +170,10 @@ pub fn Table.alter(edit self, alteration: Alteration) {
   claim every name: Text {
     if @is_complete(name) and not (old self).is_complete(name) {
       match alteration {
-        :backfill(column) => column == name and not (old @stale).has(name)
-        :backfill_from(column, source) => column == name and (old self).is_complete(source)
+        :backfill(column) =>
+          (column == name or fills_too(old self, column, name)) and not (old @stale).has(name)
+        :backfill_from(column, source) =>
+          overwrites(old self, column, source, name) and (old self).is_complete(source)
         :rename(was, new_name) => new_name == name and (old self).is_complete(was)
         :add(added) => added.name == name and added.has_default and added.copy_of is none
         else => false
@@ -331,6 +333,13 @@ fn Table.trail(self, name: Str) -> List<Str> {
   found
 }
 
+// Returns the other columns that triggers carry a write to this one on to.
+fn Table.reached_from(self, source: Str) -> List<Text> {
+  claim every name: Text { result.has(name) == reaches(self, source, name) }
+
+  @triggers.filter((name, _) => name != source and @trail(name).has(source)).keys()
+}
+
 fn Table.is_oldest(self, column: Column) -> Bool {
   @columns.all((_, other) => other.origin != column.origin or other.id >= column.id)
 }
@@ -430,12 +439,19 @@ fn Table.set_default(edit self, name: Str, has_default: Bool) {
   @columns[name].has_default = has_default
 }
 
-// Gives a value to each row that has none. The column's copies don't get those values.
+// Gives a value to each row that has none. Only triggers give its copies those values, and a copy
+// that was current had its nulls in the same rows.
 fn Table.fill_nulls(edit self, name: Str) {
   column = @column(name)
   if @stale.has(name) { fail Refusal.needs_source(name) }
   if @nulls.swap_remove(name) is none { return }
-  mark_all(edit @stale, @copies_of(column), :filled_alone(name))
+  reached = @reached_from(name)
+  unmark_all(edit @nulls, reached.filter(other => not @stale.has(other)))
+  mark_all(
+    edit @stale,
+    @copies_of(column).filter(other => not reached.has(other)),
+    :filled_alone(name),
+  )
 }
 
 // A column that's marked already keeps its first cause.
@@ -447,17 +463,28 @@ fn mark_all(edit causes: Map<Text, Cause>, names: [Text], cause: Cause) {
   for name in names { _ = causes.get_or_insert(name, cause) }
 }
 
-// Overwrites the column in every row, so it ends up exactly as good as its source.
+fn unmark_all(edit causes: Map<Text, Cause>, names: [Text]) {
+  claim every name: Text {
+    causes.has(name) == ((old causes).has(name) and not names.has(name))
+  }
+
+  for name in names { causes.swap_remove(name) }
+}
+
+// Overwrites the column in every row, and the copies that triggers reach from it, so they end up
+// exactly as good as the source.
 fn Table.copy_from(edit self, name: Str, source: Str) {
   @check_copies(name, source)
   if @stale.get(source) is some(cause) { fail Refusal.is_stale(source, cause) }
-  if @columns[name].is_required and @nulls.get(source) is some(cause) {
+  var written = @reached_from(name).filter(other => other != source)
+  written.push(name)
+  if written.any(other => @columns[other].is_required) and @nulls.get(source) is some(cause) {
     fail Refusal.has_nulls(source, cause)
   }
 
-  nulls: Cause? = if @nulls.has(source) { :nulls_in_source(source) } else { none }
-  set_cause(edit @nulls, name, nulls)
-  @stale.swap_remove(name)
+  unmark_all(edit @stale, written)
+  unmark_all(edit @nulls, written)
+  if @nulls.has(source) { mark_all(edit @nulls, written, :nulls_in_source(source)) }
 }
 
 // This changes what later writes do, and none of the rows that are there.

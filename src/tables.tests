@@ -189,3 +189,33 @@ test "where an insert names no copy, triggers carry the oldest one's default or 
   expect spoiled(without, insert, ["b from a"]) == ("a b c", "")
   expect spoiled(without, insert, ["a from b", "c from b"]) == ("a c", "b")
 }
+
+test "filling nulls completes the current copies that triggers reach, even past a stale one" {
+  var t = with_triggers("a; b copy of a; c copy of a synced; d copy of a synced", [
+    "b from a", "c from b", "a from d",
+  ])
+  t.run("backfill t.a")
+  expect t.nulls.keys().sorted() == ["b", "d"]
+  expect t.stale == Map.of_pairs([("b", Cause.from_the_start), ("d", Cause.filled_alone("a"))])
+}
+
+test "filling a column that has no nulls fires no trigger" {
+  var t = with_triggers("a filled; b copy of a synced", ["b from a"])
+  t.run("backfill t.a")
+  expect t.nulls.keys() == ["b"]
+}
+
+test "a backfill from a source goes on through the triggers, and past that source" {
+  var t = with_triggers("a; b copy of a; c copy of a filled; d copy of a", ["a from b", "c from a"])
+  t.run("backfill t.b from a")
+  expect t.stale.keys() == ["d"] and t.nulls["a"] == :from_the_start
+  expect t.nulls["b"] == :nulls_in_source("a") and t.nulls["c"] == :nulls_in_source("a")
+}
+
+test "a backfill is refused if a trigger would carry its nulls into a required copy" {
+  var t = with_triggers("a; b copy of a; c copy of a required", ["c from b"])
+  expect t.run("backfill t.b from a") fails Refusal.has_nulls("a", :from_the_start)
+  t.run("backfill t.a")
+  t.run("backfill t.b from a")
+  expect t.nulls.is_empty() and t.stale.is_empty()
+}
