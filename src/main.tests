@@ -125,7 +125,7 @@ test "undo blocks can keep rollback open past a dropped column" with scenarios {
 }
 
 test "what's printed for a random release, and the exit code, agree with the model" with scenarios {
-  var dice = Dice(each(100..120))
+  var dice = Dice(each(100..120), has_triggers: each(false, true))
   with_tool(() => {
     for _ in 0..100 {
       sample = dice.release()
@@ -598,4 +598,20 @@ test "backfills fire triggers too" with scenarios {
     SAFE: every query of every live version is valid at every step.
     """
   check_report(plan, expected, exit_code: 0)
+}
+
+test "the order of the starting triggers changes nothing that's printed" with scenarios {
+  var dice = Dice(each(200..204), has_triggers: true)
+  with_tool(() => {
+    for _ in 0..50 {
+      lines = dice.release().text.lines().map(line => "{line}\n")
+      var triggers = lines.filter(line => line.starts_with("trigger "))
+      rest = lines.filter(line => not triggers.has(line)).join("")
+      command = ["-", "--step {dice.below(9)} -"][dice.below(2)]
+      first = run_command(command, input: rest + triggers.join(""))
+      expect first.exit_code <= 1
+      triggers.reverse()
+      expect run_command(command, input: rest + triggers.join("")) == first
+    }
+  })
 }

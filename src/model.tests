@@ -147,6 +147,7 @@ pub data ColumnState {
   is_stale: Bool,
   is_required: Bool,
   has_default: Bool,
+  trigger_source: Text?,
 }
 
 pub fn World.column_states(self) -> List<ColumnState> {
@@ -160,6 +161,9 @@ pub fn World.column_states(self) -> List<ColumnState> {
         is_stale: owner.is_stale(at),
         is_required: column.is_required,
         has_default: column.has_default,
+        trigger_source: owner.triggers.first_where(
+          trigger => trigger.column == column.name
+        )?.source,
       })
     }
   }
@@ -212,7 +216,7 @@ fn World.run_queries(edit self) {
 fn rows_made_by(query: Query, target: Table) -> List<Row> {
   match query.verb {
     :select | :delete => []
-    :insert => target.variants([target.default_row()], query.writes)
+    :insert => target.variants([target.default_row(query.writes)], query.writes)
     :update => target.variants(target.rows.keys(), query.writes)
   }
 }

@@ -15,6 +15,9 @@ pub type Change =
   | set_default(column: Text, Bool)
   | fill(column: Text)
   | fill_from(column: Text, source: Text)
+  | set_trigger(Trigger, Bool)
+
+pub data Trigger { column: Text, source: Text }
 
 pub data Write { column: Text, is_nullable: Bool }
 
@@ -24,7 +27,7 @@ pub type Row = List<Cell>
 
 // No two columns of a release have the same serial number. Copies hold the same fact.
 pub data Column { name: Text, serial: Int, fact: Int, is_required: Bool, has_default: Bool }
-pub data Table { columns: List<Column>, rows: Set<Row> }
+pub data Table { columns: List<Column>, rows: Set<Row>, triggers: List<Trigger> = [] }
 
 const first_value = 1
 const second_value = 2
@@ -70,6 +73,7 @@ pub fn Table.after(self, change: Change, serial: Int) -> Table? {
     }
     :drop(name) => {
       at = try @find(name)
+      if @is_used(name) { return none }
       others = @group(at).filter(other => other != at)
       if others.size > 0 and others.all(other => @is_stale(other)) { return none }
 
@@ -77,7 +81,7 @@ pub fn Table.after(self, change: Change, serial: Int) -> Table? {
       next.rows = @changed_rows(row => { _ = row.remove(at) })
     }
     :rename(name, new_name) => {
-      if @find(new_name) is not none { return none }
+      if @is_used(name) or @find(new_name) is not none { return none }
       next.columns[try @find(name)].name = new_name
     }
     :set_required(name, is_required) => {
@@ -94,19 +98,60 @@ pub fn Table.after(self, change: Change, serial: Int) -> Table? {
     :fill(name) => {
       at = try @find(name)
       if @is_stale(at) { return none }
-      next.rows = @changed_rows(row => if row[at].value is none {
-        row = @written(row, [name], backfill_value)
-      })
+      if @has_null(at) { next.rows = @filled_rows(at) }
     }
     :fill_from(name, source) => {
       (at, from) = (try @find(name), try @find(source))
       if at == from or not @group(at).has(from) or @is_stale(from) { return none }
-      next.rows = @changed_rows(row => row[at] = row[from])
+      written = @reach(at)
+      next.rows = @changed_rows(row => for other in written { row[other] = row[from] })
       if next.rows.any(row => @violates(row)) { return none }
     }
+    :set_trigger(trigger, true) => {
+      (at, from) = (try @find(trigger.column), try @find(trigger.source))
+      if at == from or not @group(at).has(from) { return none }
+      if @triggers.any(other => other.column == trigger.column) { return none }
+      next.triggers.push(trigger)
+    }
+    :set_trigger(trigger, false) => _ = next.triggers.remove(try @triggers.find(trigger))
   }
 
   next
+}
+
+fn Table.is_used(self, name: Text) -> Bool {
+  @triggers.any(trigger => trigger.column == name or trigger.source == name)
+}
+
+// Adds the writes that triggers make, until none is left to fire.
+fn Table.fired(self, writes: [Write]) -> List<Write> {
+  var all = copy writes
+  for trigger in @triggers {
+    if writes.first_where(write => write.column == trigger.source) is some(write)
+        and not writes.any(other => other.column == trigger.column) {
+      all.push(Write { ..write, column: trigger.column })
+    }
+  }
+
+  if all.size == writes.size { all } else { @fired(all) }
+}
+
+// Returns this column, and those that a write to it is carried to.
+fn Table.reach(self, at: Int) -> List<Int> {
+  writes = @fired([Write { column: @columns[at].name, is_nullable: false }])
+  writes.filter_map(write => @find(write.column))
+}
+
+// The model makes each column's nulls in rows of their own. Current copies really have theirs in
+// the same rows, so all of those are filled. A stale copy that's reached is no better and no worse.
+fn Table.filled_rows(self, at: Int) -> Set<Row> {
+  stale = @reach(at).filter(other => @is_stale(other))
+  current = @reach(at).filter(other => not stale.has(other))
+  @changed_rows(row => if current.any(other => row[other].value is none) {
+    var filled = @written(row, current.map(other => @columns[other].name), backfill_value)
+    for other in stale { filled[other] = row[other] }
+    row = filled
+  })
 }
 
 fn Table.with_column(self, column: NewColumn, serial: Int) -> Table? {
@@ -118,11 +163,13 @@ fn Table.with_column(self, column: NewColumn, serial: Int) -> Table? {
   Table {
     columns: @columns + [Column { name, serial, fact, is_required, has_default }],
     rows: @changed_rows(row => row.push(cell)),
+    triggers: @triggers,
   }
 }
 
 // Returns all that these writes may make of these rows.
-pub fn Table.variants(self, rows: [Row], writes: [Write]) -> List<Row> {
+pub fn Table.variants(self, rows: [Row], named: [Write]) -> List<Row> {
+  writes = @fired(named)
   names = writes.map(write => write.column)
   var made = List<Row>()
   for row in rows {
@@ -152,9 +199,17 @@ fn Table.with_null(self, row: Row, at: Int, writes: [Write]) -> Row {
   changed
 }
 
-pub fn Table.default_row(self) -> Row {
-  values: List<Int?> =
+// Returns the row that an insert begins with, before it writes the columns that it names.
+pub fn Table.default_row(self, named: [Write]) -> Row {
+  var values: List<Int?> =
     @columns.map(column => if column.has_default { some(default_value) } else { none })
+  for at in @positions() {
+    is_named = @group(at).any(other => named.any(write => write.column == @columns[other].name))
+    if at == @group(at)[0] and not is_named {
+      for other in @reach(at) { values[other] = values[at] }
+    }
+  }
+
   List.filled_by(values.size, at => Cell { value: values[at], latest: values[@group(at)[0]] })
 }
 

@@ -155,7 +155,7 @@ test "a comment doesn't swallow the line after a carriage return" {
 }
 
 test "comments, blanks and the kind of line break change nothing, not even a line number" {
-  var dice = Dice(each(0, 1))
+  var dice = Dice(each(0, 1), has_triggers: each(false, true))
   trailers = ["", " \t", "#", " # drop table t; } \{ é"]
   for _ in 0..200 {
     plain = dice.release().text

@@ -154,7 +154,9 @@ fn status(column: ColumnState) -> Text {
 
 fn described(column: ColumnState) -> Text {
   required = if column.is_required { ", required" } else { "" }
-  "  {column.name} {status(column)}{required}{if column.has_default { ", with a default" } else { "" }}"
+  with_default = if column.has_default { ", with a default" } else { "" }
+  with_trigger = column.trigger_source.map(source => ", with a trigger from {source}") else ""
+  "  {column.name} {status(column)}{required}{with_default}{with_trigger}"
 }
 
 fn paragraphs(output: Str) -> List<List<Text>> {

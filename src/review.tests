@@ -43,7 +43,7 @@ fn findings_of(outcome: Outcome) -> Findings {
 }
 
 test "the checker agrees with a database that runs the queries" {
-  var dice = Dice(each(0..40))
+  var dice = Dice(each(0..40), has_triggers: each(false, true))
   for _ in 0..500 {
     sample = dice.release()
     reviewed = Review.of(release.assemble(parse("in", sample.text)))

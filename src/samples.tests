@@ -1,7 +1,7 @@
 // Draws random releases, each with what the model makes of it.
 import random { Rng }
 import ./model { Action, Query, Read, StartingColumn, Version, World }
-import ./model_table { Change, NewColumn, Write }
+import ./model_table { Change, NewColumn, Trigger, Write }
 
 const version_count = 3
 const step_count = 8
@@ -9,13 +9,14 @@ const step_count = 8
 data Step { action: Action, undo: List<Action>? }
 
 // Few names are drawn, and some more often than others, so that steps and queries meet.
-pub type Dice { rng: Rng, table_names: List<Text> }
+pub type Dice { rng: Rng, table_names: List<Text>, has_triggers: Bool }
 
 // Half of the seeds keep to one table, where columns meet most often.
-pub fn Dice.new(seed: Int) -> Dice {
+pub fn Dice.new(seed: Int, has_triggers: Bool = false) -> Dice {
   Dice {
     rng: random.new(seed),
     table_names: if seed % 2 == 0 { ["t"] } else { ["t", "t", "u", "u", "w"] },
+    has_triggers,
   }
 }
 
@@ -65,8 +66,13 @@ fn Dice.new_column(edit self, name: Text, copy_percent: Int) -> NewColumn {
   }
 }
 
+fn Dice.trigger(edit self) -> Trigger {
+  Trigger { column: ["a", "b", "c"][@below(3)], source: @column() }
+}
+
 fn Dice.change(edit self) -> Change {
   (name, other, flag) = (@column(), @column(), @chance(50))
+  if @has_triggers and @chance(35) { return :set_trigger(@trigger(), flag) }
   match @below(9) {
     0 | 1 => :add(@new_column(name, copy_percent: 80))
     2 => :drop(name)
@@ -124,6 +130,10 @@ fn column_text(column: NewColumn) -> Text {
   "{column.name}{source}{required}{if column.has_default { " default" } else { "" }}"
 }
 
+fn trigger_text(table_name: Text, trigger: Trigger) -> Text {
+  "trigger {table_name}.{trigger.column} from {trigger.source}"
+}
+
 // This is how the report names an action, which leaves out a new table's columns.
 fn action_title(action: Action) -> Text {
   match action {
@@ -141,6 +151,8 @@ fn action_title(action: Action) -> Text {
     :alter(t, :set_default(name, false)) => "drop default {t}.{name}"
     :alter(t, :fill(name)) => "backfill {t}.{name}"
     :alter(t, :fill_from(name, source)) => "backfill {t}.{name} from {source}"
+    :alter(t, :set_trigger(trigger, true)) => "create {trigger_text(t, trigger)}"
+    :alter(t, :set_trigger(trigger, false)) => "drop {trigger_text(t, trigger)}"
   }
 }
 
@@ -163,6 +175,7 @@ fn opposite(action: Action) -> List<Action>? {
     :alter(t, :rename(name, new_name)) => [:alter(t, :rename(new_name, name))]
     :alter(t, :set_required(name, flag)) => [:alter(t, :set_required(name, not flag))]
     :alter(t, :set_default(name, flag)) => [:alter(t, :set_default(name, not flag))]
+    :alter(t, :set_trigger(trigger, flag)) => [:alter(t, :set_trigger(trigger, not flag))]
     :alter(_, :fill(_) | :fill_from(_, _)) => []
     :drop(_) | :alter(_, :drop(_)) => none
   }
@@ -192,8 +205,14 @@ fn leads_back(moves: [(Int, Action)], reached: World, start: World) -> Bool {
 
 fn Dice.starting_columns(edit self) -> List<StartingColumn> {
   var columns = List<StartingColumn>()
-  for at, name in ["a", "b", "c"].first_items([1, 2, 2, 3][@below(4)]) {
-    copy_of: Text? = if at > 0 and @chance(60) { columns[@below(at)].column.name } else { none }
+  (counts, copy_percent) = if @has_triggers { ([2, 3, 3, 3], 90) } else { ([1, 2, 2, 3], 60) }
+  for at, name in ["a", "b", "c"].first_items(counts[@below(4)]) {
+    copy_of: Text? = if at > 0 and @chance(copy_percent) {
+      columns[@below(at)].column.name
+    } else {
+      none
+    }
+
     columns.push(StartingColumn {
       column: NewColumn { name, copy_of, is_required: @chance(35), has_default: @chance(25) },
       is_filled: @chance(50),
@@ -281,6 +300,11 @@ fn Dice.tables_and_versions(edit self) -> (List<Text>, World) {
     columns = @starting_columns()
     declarations.push("table {name} \{ {columns.map(starting_column_text).join("; ")} }\n")
     world.adopt(name, columns)
+    for _ in 0..(if @has_triggers { @below(6) } else { 0 }) {
+      trigger = @trigger()
+      world = world.after(:alter(name, :set_trigger(trigger, true))) else continue
+      declarations.push("{trigger_text(name, trigger)}\n")
+    }
   }
 
   (declarations, world)
@@ -346,7 +370,7 @@ fn Dice.rebuild(edit self, dropping: Action) -> List<Action>? {
 }
 
 test "the releases have a fair share of each verdict" {
-  var dice = Dice(each(0, 1))
+  var dice = Dice(each(0, 1), has_triggers: each(false, true))
   plans = List.filled_by(500, _ => dice.release().outcomes)
   steps = plans.flat_map(outcomes => copy outcomes[1..])
   expect 100 <= plans.count(outcomes => outcomes.all(outcome => outcome.is_safe())) <= 400
@@ -354,4 +378,20 @@ test "the releases have a fair share of each verdict" {
   expect steps.count(step => step.is_refused) >= 400
   expect steps.count(step => step.undo_mistake is not none) >= 100
   expect steps.count(step => step.world.column_states().any(column => column.is_stale)) >= 400
+}
+
+test "the releases with triggers have a fair share of chains and loops" {
+  var dice = Dice(each(0, 1), has_triggers: true)
+  var chains = 0, loops = 0
+  for _ in 0..500 {
+    for outcome in dice.release().outcomes {
+      sources =
+        Map.of(outcome.world.column_states(), column => (column.name, column.trigger_source))
+      some(some(source)) = sources.get("t.c") else continue
+      further = sources["t.{source}"] else continue
+      if further == "c" { loops += 1 } else { chains += 1 }
+    }
+  }
+
+  expect chains >= 200 and loops >= 100
 }
