@@ -249,19 +249,23 @@ pub fn Table.expose_to(edit self, version: Str, query: Query) {
 }
 
 pub fn Table.may_leave_null(self, query: Query, name: Text) -> Bool {
-  require @columns.has(name)
+  proved require @columns.has(name)
   claim result == leaves_null(query, name, self)
 
-  query.may_write_null_to(@supplier(query, name)) or @is_omitted(query, name)
+  source = @supplier(query, name)
+  query.may_write_null_to(source) or @gets_nothing(query, source)
 }
 
 pub fn Table.is_omitted(self, query: Query, name: Text) -> Bool {
-  require @columns.has(name)
+  proved require @columns.has(name)
   claim result == omits(query, name, self)
 
-  if query.verb != :insert { return false }
-  source = @supplier(query, name)
-  not query.writes_to(source) and not @columns[source].has_default
+  query.verb == :insert and @gets_nothing(query, @supplier(query, name))
+}
+
+// Says whether the query inserts a row that has no value for the column, before any trigger fires.
+fn Table.gets_nothing(self, query: Query, name: Str) -> Bool {
+  query.verb == :insert and not query.writes_to(name) and not @columns[name].has_default
 }
 
 fn Table.may_leave_stale(self, query: Query, name: Text, column: Column) -> Bool {
@@ -280,32 +284,31 @@ fn Table.may_leave_stale(self, query: Query, name: Text, column: Column) -> Bool
       )
   }
 
-  for other_name, other in @columns {
-    if other.origin != column.origin { continue }
-    if query.writes_to(other_name) { return true }
+  if @is_a_copy_written(query, column) { return true }
 
-    // Where an insert names no copy, the right value is what the oldest one gets.
-    if query.verb == :insert
+  // Where an insert names no copy, the right value is what the oldest one gets.
+  query.verb == :insert
+    and @columns.any(
+      (_, other) => other.origin == column.origin
         and other.has_default != @columns[source].has_default
-        and @is_oldest(other) {
-      return true
-    }
-  }
+        and @is_oldest(other)
+    )
+}
 
-  false
+fn Table.is_a_copy_written(self, query: Query, column: Column) -> Bool {
+  claim result == sets_a_copy(query, column, @columns)
+
+  @columns.any((name, other) => other.origin == column.origin and query.writes_to(name))
 }
 
 // Returns the column whose value this one ends up with. That's itself, unless a trigger writes it.
-fn Table.supplier(self, query: Query, name: Text) -> Str {
+// It's asked of each column for each query, so a table that has no triggers mustn't pay for a call.
+inline fn Table.supplier(self, query: Query, name: Text) -> Str {
   claim result == supplier(query, name, @columns, @triggers)
   claim result == name or are_copies(self, name, result)
 
-  if not @triggers.has(name) { return name }
-  for source in @trail(name) {
-    if @fires(query, source) { return source }
-  }
-
-  name
+  if @triggers.is_empty() or not @triggers.has(name) { return name }
+  @trail(name).first_where(source => @fires(query, source)) else name
 }
 
 // Says whether the query itself sets off the triggers that have this column as their source.
@@ -316,9 +319,7 @@ fn Table.fires(self, query: Query, name: Str) -> Bool {
     or (query.verb == :insert
       and @columns.get(name) is some(column)
       and @is_oldest(column)
-      and not @columns.any(
-        (other_name, other) => other.origin == column.origin and query.writes_to(other_name)
-      ))
+      and not @is_a_copy_written(query, column))
 }
 
 // Returns the column, then its trigger's source, then that one's, until they end or come around.
