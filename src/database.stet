@@ -2,15 +2,15 @@
 part proofs/database
 
 import ./definitions {
-  accounts_for, accounts_for_writers, alteration_of, is_valid, may_run, only_spoils, reaches,
-  remembers, runs, table_name_after,
+  accounts_for, accounts_for_writers, alteration_of, is_valid, leaves_null, may_run, names_exist,
+  only_spoils, reaches, remembers, runs, table_name_after,
 }
 import ./effects {
-  can_take, can_take_but_for_data, have_run, is_changed, is_deployed, is_exposed, is_found,
-  leads_to, outdates, writes_null,
+  adds_trigger, can_take, can_take_but_for_data, have_run, is_changed, is_deployed, is_exposed,
+  is_found, leads_to, outdates, writes_null,
 }
 import ./faults { Fault, faults_of, may_go_through }
-import ./syntax { Action, Location, Query, TableDeclaration }
+import ./syntax { Action, Location, Query, TableDeclaration, TriggerDeclaration }
 import ./tables { Table }
 import ./versions { Versions }
 
@@ -68,6 +68,19 @@ pub fn Database.adopt(edit self, declared: TableDeclaration) {
   }
 
   @next_table_id += 1
+}
+
+// Adds a trigger that was there before the plan, if it could be created by a step.
+pub fn Database.adopt_trigger(edit self, declared: TriggerDeclaration) {
+  proved require @live.is_empty()
+  claim identical(@live, old @live)
+  claim if succeeds { adds_trigger(old @schema, declared, @schema) }
+
+  name = declared.table_name
+  edit target = @schema.get(name) else fail Refusal.no_table(name)
+  target.alter(:create_trigger(declared.column, declared.source)) catch e {
+    fail Refusal.by_table(name, e)
+  }
 }
 
 // Takes a step, and then lets the live versions run any of their queries, any number of times.
@@ -149,7 +162,9 @@ pub fn Database.apply(edit self, action: Action, declared_versions: Versions) {
   }
 
   prove is_changed(old @schema, action, @schema, old @next_table_id)
+  spec changed = @schema
   expose_to_writers(edit @schema, @live)
+  proof requiring_breaks_nothing(old @schema, action, old @next_table_id, changed, @live, @schema)
 }
 
 // Every query of every version that may be live is valid.

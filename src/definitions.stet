@@ -22,6 +22,9 @@ pub spec fn trail(triggers: Map<Text, Text>, name: Text) -> [Text] {
 }
 
 pub spec fn trail_within(triggers: Map<Text, Text>, name: Text, hops: Int) -> [Text] {
+  claim result.size >= 1 and result[0] == name
+  claim triggers.has(name) or result == [name]
+
   if hops <= 0 { return [name] }
   nearer = trail_within(triggers, name, hops - 1)
   if nearer.last() is some(last) and triggers.get(last) is some(source) and not nearer.has(source) {
@@ -62,6 +65,11 @@ pub spec fn supplier(
   columns: Map<Text, Column>,
   triggers: Map<Text, Text>,
 ) -> Text {
+  opaque
+
+  claim result == name or (trail(triggers, name).has(result) and fires(query, result, columns))
+  claim triggers.has(name) or result == name
+
   trail(triggers, name).first_where(source => fires(query, source, columns)) else name
 }
 

@@ -4,7 +4,7 @@ import ./database { Database }
 import ./definitions {
   fills_too, leaves_null, leaves_stale, may_run, only_spoils, overwrites, reaches,
 }
-import ./syntax { Action, Alteration, ColumnDeclaration, Query }
+import ./syntax { Action, Alteration, ColumnDeclaration, Query, TriggerDeclaration }
 import ./tables { Column, Table }
 import ./versions { Versions }
 
@@ -109,6 +109,24 @@ pub spec fn is_found(made: Table, columns: [ColumnDeclaration]) -> Bool {
     made.nulls.has(declared.name) == not (declared.is_required or declared.is_filled)
       and made.stale.has(declared.name) == (declared.copy_of is not none and not declared.is_synced)
   }
+}
+
+// The column had no trigger, and now has this one. Nothing else is different.
+pub spec fn adds_trigger(
+  was: Map<Text, Table>,
+  declared: TriggerDeclaration,
+  now: Map<Text, Table>,
+) -> Bool {
+  was.get(declared.table_name) is some(before)
+    and now.get(declared.table_name) is some(after)
+    and not before.triggers.has(declared.column)
+    and alters_triggers(before, :create_trigger(declared.column, declared.source), after)
+    and identical(after.columns, before.columns)
+    and identical(after.nulls, before.nulls)
+    and identical(after.stale, before.stale)
+    and every other: Text {
+      other == declared.table_name or identical(now.get(other), was.get(other))
+    }
 }
 
 pub spec fn is_created(made: Table, columns: [ColumnDeclaration]) -> Bool {

@@ -2,7 +2,7 @@
 import ./database { Database }
 import ./effects { is_exposed, is_found }
 import ./parse { Declaration }
-import ./syntax { Action, InputError, Plan, Step, TriggerDeclaration, VersionDeclaration }
+import ./syntax { InputError, Plan, Step, TriggerDeclaration, VersionDeclaration }
 import ./tables { Table }
 import ./versions { Versions, are_versions_of, resolve }
 import ./wording
@@ -114,8 +114,7 @@ pub fn assemble(declarations: [Declaration]) -> Release {
     invariant start.live.is_empty() and has_tables(start.schema, declarations)
     invariant has_triggers(start.schema, triggers[..at])
 
-    creation = Action.alter(declared.table_name, :create_trigger(declared.column, declared.source))
-    start.apply(creation, Map()) catch e {
+    start.adopt_trigger(declared) catch e {
       fail InputError { at: declared.at, message: wording.refusal(e) }
     }
   }

@@ -3,7 +3,7 @@ part proofs/tables
 
 import ./definitions {
   accounts_for, fills_too, fires, is_oldest, leaves_null, leaves_stale, omits, overwrites, reaches,
-  remembers, sets, sets_a_copy, strands_data, supplier, trail,
+  remembers, sets, sets_a_copy, strands_data, supplier, trail, trail_within,
 }
 import ./effects {
   are_copies, can_alter, can_alter_but_for_data, can_declare, is_altered, is_created, is_found,
@@ -151,7 +151,9 @@ pub fn Table.alter(edit self, alteration: Alteration) {
 
   // Creating a trigger mends no old row.
   claim if alteration is :create_trigger(_, _) {
-    identical(@nulls, old @nulls) and identical(@stale, old @stale)
+    identical(@columns, old @columns)
+      and identical(@nulls, old @nulls)
+      and identical(@stale, old @stale)
   }
 
   // An optional column can be made required exactly when it's complete.
@@ -307,6 +309,7 @@ inline fn Table.supplier(self, query: Query, name: Text) -> Str {
   claim result == supplier(query, name, @columns, @triggers)
   claim result == name or are_copies(self, name, result)
 
+  proof supplier_is_a_copy(query, name, self)
   if @triggers.is_empty() or not @triggers.has(name) { return name }
   @trail(name).first_where(source => @fires(query, source)) else name
 }
@@ -326,11 +329,21 @@ fn Table.fires(self, query: Query, name: Str) -> Bool {
 fn Table.trail(self, name: Str) -> List<Str> {
   claim result == trail(@triggers, name)
 
+  // It follows nothing but triggers, and stops short of none, however long the chain.
+  claim result.first() == name
+  claim every at in 1..result.size { @triggers.get(result[at - 1]) == result[at] }
+  claim if @triggers.get(result[result.size - 1]) is some(source) { result.has(source) }
+
   var found: List<Str> = [name]
   while @triggers.get(found[found.size - 1]) is some(source) and not found.has(source) {
+    invariant 1 <= found.size <= @triggers.size + 1
+    invariant found == trail_within(@triggers, name, found.size - 1)
+
+    proof trail_is_short(@triggers, name, found.size - 1)
     found.push(source)
   }
 
+  proof trail_stays_ended(@triggers, name, found.size - 1, @triggers.size)
   found
 }
 
@@ -338,7 +351,7 @@ fn Table.trail(self, name: Str) -> List<Str> {
 fn Table.reached_from(self, source: Str) -> List<Text> {
   claim every name: Text { result.has(name) == reaches(self, source, name) }
 
-  @triggers.filter((name, _) => name != source and @trail(name).has(source)).keys()
+  @triggers.keys().filter(name => name != source and @trail(name).has(source))
 }
 
 fn Table.is_oldest(self, column: Column) -> Bool {
@@ -403,6 +416,8 @@ fn Table.add(edit self, declared: ColumnDeclaration) {
 
 // Even a stale column may have the only good value of some row, unless a copy is current.
 fn Table.drop_column(edit self, name: Str) {
+  claim succeeds == can_alter(old self, :drop(name))
+
   copies = @copies_of(@column(name))
   @check_unused(name)
   if not copies.is_empty() and copies.all(other => @stale.has(other)) {
@@ -475,6 +490,8 @@ fn unmark_all(edit causes: Map<Text, Cause>, names: [Text]) {
 // Overwrites the column in every row, and the copies that triggers reach from it, so they end up
 // exactly as good as the source.
 fn Table.copy_from(edit self, name: Str, source: Str) {
+  claim succeeds == can_alter(old self, :backfill_from(name, source))
+
   @check_copies(name, source)
   if @stale.get(source) is some(cause) { fail Refusal.is_stale(source, cause) }
   var written = @reached_from(name).filter(other => other != source)

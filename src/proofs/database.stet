@@ -58,3 +58,60 @@ pub proof fn exposures_add_up(
     marks_dont_matter(first, between, version.queries)
   }
 }
+
+// A live query that ran kept the column filled, or it wouldn't have been complete.
+proof fn requiring_breaks_nothing(
+  before: Map<Text, Table>,
+  action: Action,
+  new_id: Int,
+  changed: Map<Text, Table>,
+  live: Versions,
+  after: Map<Text, Table>,
+) {
+  require is_changed(before, action, changed, new_id), only_spoils(changed, after)
+  require if action is :alter(table_name, :make_required(column)) {
+    accounts_for_writers(before, live)
+      and before.get(table_name) is some(was)
+      and was.is_complete(column)
+  }
+
+  claim if action is :alter(_, :make_required(_)) {
+    every _, version in live {
+      every query in version.queries {
+        if runs(query, before) { runs(query, after) }
+      }
+    }
+  }
+
+  if action is :alter(table_name, :make_required(column)) {
+    prove every name: Text { before.has(name) == after.has(name) }
+    prove every name, was in before { tables.differ_only_in_requirements(was, after[name]) }
+    prove every name, was in before {
+      every other, now in after[name].columns {
+        if now.is_required {
+          was.requires(other) or (name == table_name and other == column)
+        }
+      }
+    }
+
+    prove every _, version in live {
+      every query in version.queries {
+        if runs(query, before) { runs(query, after) }
+      }
+    } by {
+      prove may_run(query, before)
+      prove names_exist(query, after)
+      prove every name, _ in after[query.table_name].columns {
+        leaves_null(query, name, before[query.table_name])
+          == leaves_null(query, name, after[query.table_name])
+      } by {
+        tables.requirements_dont_matter(
+          query,
+          name,
+          before[query.table_name],
+          after[query.table_name],
+        )
+      }
+    }
+  }
+}

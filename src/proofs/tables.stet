@@ -14,6 +14,13 @@ proof fn disagreement_is_stale(query: Query, owner: Table) {
     }
   }
 
+  prove every name, column in owner.columns {
+    owner.columns.get(supplier(query, name, owner.columns, owner.triggers)) is some(source)
+      and source.origin == column.origin
+  } by {
+    supplier_is_a_copy(query, name, owner)
+  }
+
   prove every _, column in owner.columns { has_oldest_copy(owner.columns, column.origin) } by {
     oldest_exists(owner.columns, column)
   }
@@ -36,4 +43,84 @@ proof fn oldest_exists(columns: Map<Text, Column>, known: Column) {
   } by {
     oldest_exists(columns, older)
   }
+}
+
+proof fn supplier_is_a_copy(query: Query, name: Text, owner: Table) {
+  claim supplier(query, name, owner.columns, owner.triggers) == name
+    or are_copies(owner, name, supplier(query, name, owner.columns, owner.triggers))
+
+  trail_has_only_copies(owner, name, owner.triggers.size)
+}
+
+proof fn trail_has_only_copies(owner: Table, name: Text, hops: Int) {
+  claim every source in trail_within(owner.triggers, name, hops) {
+    source == name or are_copies(owner, name, source)
+  }
+
+  if hops > 0 { trail_has_only_copies(owner, name, hops - 1) }
+}
+
+// Each column that a trail goes on from has a trigger of its own, so the trail can't outnumber
+// them.
+proof fn trail_is_short(triggers: Map<Text, Text>, name: Text, hops: Int) {
+  require trail_within(triggers, name, hops).last() is some(last) and triggers.has(last)
+  claim trail_within(triggers, name, hops).size <= triggers.size
+
+  trail_is_distinct(triggers, name, hops)
+  pigeonhole(trail_within(triggers, name, hops), column => column, triggers.keys())
+}
+
+proof fn trail_is_distinct(triggers: Map<Text, Text>, name: Text, hops: Int) {
+  spec found = trail_within(triggers, name, hops)
+  claim found.all_distinct(column => column)
+  claim every at in 0..found.size - 1 { triggers.has(found[at]) }
+
+  if hops > 0 { trail_is_distinct(triggers, name, hops - 1) }
+}
+
+proof fn trail_stays_ended(triggers: Map<Text, Text>, name: Text, hops: Int, more_hops: Int) {
+  require 0 <= hops <= more_hops
+  require trail_within(triggers, name, hops + 1) == trail_within(triggers, name, hops)
+  claim trail_within(triggers, name, more_hops) == trail_within(triggers, name, hops)
+
+  if more_hops > hops { trail_stays_ended(triggers, name, hops, more_hops - 1) }
+}
+
+// Where a query's nulls go doesn't depend on which columns are required.
+pub proof fn requirements_dont_matter(query: Query, name: Text, was: Table, now: Table) {
+  require differ_only_in_requirements(was, now)
+  claim leaves_null(query, name, was) == leaves_null(query, name, now)
+
+  prove every source: Text {
+    fires(query, source, was.columns) == fires(query, source, now.columns)
+  }
+
+  same_first_to_fire(query, trail(was.triggers, name), was.columns, now.columns)
+  prove supplier(query, name, was.columns, was.triggers)
+      == supplier(query, name, now.columns, now.triggers) by {
+    unfold supplier(query, name, was.columns, was.triggers)
+    unfold supplier(query, name, now.columns, now.triggers)
+  }
+}
+
+pub spec fn differ_only_in_requirements(was: Table, now: Table) -> Bool {
+  identical(was.triggers, now.triggers)
+    and (every name: Text { was.columns.has(name) == now.columns.has(name) })
+    and every name, column in was.columns {
+      other = now.columns[name]
+      other.id == column.id
+        and other.origin == column.origin
+        and other.has_default == column.has_default
+    }
+}
+
+proof fn same_first_to_fire(
+  query: Query,
+  names: [Text],
+  was: Map<Text, Column>,
+  now: Map<Text, Column>,
+) {
+  require every source: Text { fires(query, source, was) == fires(query, source, now) }
+  claim names.first_where(source => fires(query, source, was))
+    == names.first_where(source => fires(query, source, now))
 }
