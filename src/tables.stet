@@ -336,7 +336,6 @@ fn Table.trail(self, name: Str) -> List<Str> {
 
   var found: List<Str> = [name]
   while @triggers.get(found[found.size - 1]) is some(source) and not found.has(source) {
-    invariant 1 <= found.size <= @triggers.size + 1
     invariant found == trail_within(@triggers, name, found.size - 1)
 
     proof trail_is_short(@triggers, name, found.size - 1)

@@ -94,13 +94,6 @@ pub proof fn requirements_dont_matter(query: Query, name: Text, was: Table, now:
   prove every source: Text {
     fires(query, source, was.columns) == fires(query, source, now.columns)
   }
-
-  same_first_to_fire(query, trail(was.triggers, name), was.columns, now.columns)
-  prove supplier(query, name, was.columns, was.triggers)
-      == supplier(query, name, now.columns, now.triggers) by {
-    unfold supplier(query, name, was.columns, was.triggers)
-    unfold supplier(query, name, now.columns, now.triggers)
-  }
 }
 
 pub spec fn differ_only_in_requirements(was: Table, now: Table) -> Bool {
@@ -112,15 +105,4 @@ pub spec fn differ_only_in_requirements(was: Table, now: Table) -> Bool {
         and other.origin == column.origin
         and other.has_default == column.has_default
     }
-}
-
-proof fn same_first_to_fire(
-  query: Query,
-  names: [Text],
-  was: Map<Text, Column>,
-  now: Map<Text, Column>,
-) {
-  require every source: Text { fires(query, source, was) == fires(query, source, now) }
-  claim names.first_where(source => fires(query, source, was))
-    == names.first_where(source => fires(query, source, now))
 }
