@@ -73,6 +73,7 @@ These hold with triggers as without, in plans and in rollbacks.
 - Plans of hundreds of steps may be slow.
 - `--step` may list `create table` without its columns, and a cause may keep the name that a column
   had at the time.
+- The hints in a syntax error, such as "expected 'table', 'version' or 'plan'", don't list `trigger`.
 - A line break is LF, CR LF or CR, and any of them ends a comment.
 - Names are ASCII letters, digits and `_`, and case matters. A version's may also have `.` and `-`.
   No keyword is reserved.
