@@ -1,7 +1,11 @@
 # Notes
 
 ## Open questions about the spec
-None.
+- Are V and W both live for a time during `replace V with W`? The ticket says only how things are
+  after it. They're taken to be, since it stands for `deploy W` and then `retire V`, and SPEC.md has old
+  and new code sharing the database. Otherwise a plan could be called safe while V reads what W spoils,
+  against rules 1, 2 and 5. So a row can be unsafe for a version that its `live` column doesn't show,
+  and a `replace` can't roll back a W that's broken, unless its `undo` block retires W first.
 
 ## Rules that must always hold
 1. A plan is called safe only if every query of every version that may be live works at every step.
@@ -19,6 +23,8 @@ None.
 9. A copy counts as current only if every write to its data, since it was last known to be current,
    has reached it, directly or by triggers. Creating a trigger never makes a column complete.
 10. The order in which the starting triggers are declared changes no verdict.
+11. A `replace` leaves every version but its own two live or not, as it was.
+12. A refused `replace` changes nothing: both of its versions stay as they were.
 
 These hold with triggers as without, in plans and in rollbacks.
 
@@ -26,6 +32,11 @@ These hold with triggers as without, in plans and in rollbacks.
 - A refused step makes the plan unsafe and changes nothing. Checking goes on, and a rollback skips it.
 - A step is refused if it names what doesn't exist, or sets what's set already, as in deploying a
   live version. A backfill may be repeated.
+- `replace V with W` is refused for the first of these that applies: V isn't live, or doesn't exist; W
+  is live already, or is V; there's no version W. In an `undo` block each is a mistake.
+- A query that breaks while both versions of a `replace` are live is a problem of that step, or an
+  obstacle if it's in a rollback. The `live` column, the lines below the row and `--step` show things
+  as they are after it.
 - A backfill that a live writer spoils isn't a problem by itself. Reading or requiring the column is.
 - A backfill is refused if its source is stale or isn't another copy of the column, if it would copy
   nulls into a required column, or if it has no source and the column is stale. Filling a column's
@@ -73,7 +84,7 @@ These hold with triggers as without, in plans and in rollbacks.
 - Plans of hundreds of steps may be slow.
 - `--step` may list `create table` without its columns, and a cause may keep the name that a column
   had at the time.
-- The hints in a syntax error, such as "expected 'table', 'version' or 'plan'", don't list `trigger`.
+- The hints in a syntax error list `trigger` and `replace` wherever they may come.
 - A line break is LF, CR LF or CR, and any of them ends a comment.
 - Names are ASCII letters, digits and `_`, and case matters. A version's may also have `.` and `-`.
   No keyword is reserved.
