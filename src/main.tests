@@ -60,7 +60,7 @@ test "input that can't be checked exits with 2" with scenarios {
     expect run_command("app.roll") == input_error("there's no plan in the input")
     write_file("typo", "\nplna")
     expect run_command("app.roll typo")
-      == input_error("typo:2: expected 'table', 'version' or 'plan', but found 'plna'")
+      == input_error("typo:2: expected 'table', 'trigger', 'version' or 'plan', but found 'plna'")
     expect run_command("").exit_code == 2
     expect run_command("--help").stdout.contains("usage")
   })

@@ -21,7 +21,7 @@ fn parse_declaration(edit reader: Reader) -> Declaration {
   if reader.eat("trigger") { return :starting_trigger(parse_trigger(edit reader)) }
   if reader.eat("version") { return :version(parse_version(edit reader)) }
   if reader.eat("plan") { return :plan(parse_plan(edit reader)) }
-  fail reader.unexpected("'table', 'version' or 'plan'")
+  fail reader.unexpected("'table', 'trigger', 'version' or 'plan'")
 }
 
 fn parse_table(edit reader: Reader) -> TableDeclaration {
@@ -212,7 +212,7 @@ fn parse_create(edit reader: Reader) -> Action {
     return :alter(trigger.table_name, :create_trigger(trigger.column, trigger.source))
   }
 
-  reader.demand("table")
+  if not reader.eat("table") { fail reader.unexpected("'table' or 'trigger'") }
   declared = parse_table(edit reader)
   for column in declared.columns { check_new_column(column, declared.at) }
   :create_table(declared)
@@ -244,7 +244,7 @@ fn parse_drop(edit reader: Reader) -> Action {
     return :alter(trigger.table_name, :drop_trigger(trigger.column, trigger.source))
   }
 
-  fail reader.unexpected("'table', 'column' or 'default'")
+  fail reader.unexpected("'table', 'column', 'default' or 'trigger'")
 }
 
 fn parse_rename(edit reader: Reader) -> Action {

@@ -140,8 +140,10 @@ test "a word that isn't in the language is never taken for one that is" {
   expect error_in(`plan from v1 { deployed v2 }`)
     == "in:1: expected a step (deploy, retire, create, add, drop, rename, backfill, require, relax "
       + "or set), but found 'deployed'"
+  expect error_in(`plan from v1 { create index t.a }`)
+    == "in:1: expected 'table' or 'trigger', but found 'index'"
   expect error_in(`plan from v1 { drop index t.a }`)
-    == "in:1: expected 'table', 'column' or 'default', but found 'index'"
+    == "in:1: expected 'table', 'column', 'default' or 'trigger', but found 'index'"
   expect error_in(`plan from v1 { rename t.a to b }`)
     == "in:1: expected 'table' or 'column', but found 't'"
 }
