@@ -92,7 +92,7 @@ pub fn Database.apply(edit self, action: Action, declared_versions: Versions) {
     reason.is_due_to_data() == can_take_but_for_data(old self, action, declared_versions)
   }
 
-  // A version may be live from the step that deploys it until the step that retires it.
+  // A version may be live from the step that brings it up until the step that takes it down.
   claim if succeeds { is_deployed(old @live, action, declared_versions, @live) }
 
   claim if succeeds and action is :deploy(_) { is_exposed(old @schema, @live, @schema) }
@@ -141,6 +141,12 @@ pub fn Database.apply(edit self, action: Action, declared_versions: Versions) {
       @live[name] = declared_versions.get(name) else fail Refusal.no_version(name)
     }
     :retire(name) => if @live.swap_remove(name) is none { fail Refusal.not_live(name) }
+    :replace(outgoing, incoming) => {
+      if not @live.has(outgoing) { fail Refusal.not_live(outgoing) }
+      if @live.has(incoming) { fail Refusal.already_live(incoming) }
+      @live[incoming] = declared_versions.get(incoming) else fail Refusal.no_version(incoming)
+      _ = @live.swap_remove(outgoing)
+    }
     :create_table(declared) => {
       if @schema.has(declared.name) { fail Refusal.table_exists(declared.name) }
       @schema[declared.name] = Table.empty(@next_table_id, declared.columns) catch e {

@@ -112,3 +112,16 @@ test "a trigger can fill a required column, and an insert that it always breaks 
     and name.column == "y"
   expect database.schema["t"].nulls.is_empty()
 }
+
+test "a replace changes only its own two versions, and a refused one changes none" {
+  var database = with_new_copy()
+  database.run(["deploy both"])
+  expect database.run(["replace v8 with both"]) fails Refusal.not_live("v8")
+  expect database.run(["replace new with v9"]) fails Refusal.not_live("new")
+  expect database.run(["replace old with both"]) fails Refusal.already_live("both")
+  expect database.run(["replace old with old"]) fails Refusal.already_live("old")
+  expect database.run(["replace old with v9"]) fails Refusal.no_version("v9")
+  expect database.live.keys() == ["old", "both"]
+  database.run(["replace old with new"])
+  expect database.live.keys().sorted() == ["both", "new"]
+}

@@ -236,8 +236,8 @@ pub spec fn is_changed(
 pub spec fn is_deployed(was: Versions, action: Action, declared: Versions, now: Versions) -> Bool {
   every name: Text {
     identical(now.get(name), match action {
-      :deploy(deployed) if deployed == name => declared.get(name)
-      :retire(retired) if retired == name => none
+      :deploy(deployed) | :replace(_, deployed) if deployed == name => declared.get(name)
+      :retire(retired) | :replace(retired, _) if retired == name => none
       else => was.get(name)
     })
   }
@@ -306,6 +306,8 @@ pub spec fn can_take(before: Database, action: Action, declared: Versions) -> Bo
   match action {
     :deploy(name) => declared.has(name) and not before.live.has(name)
     :retire(name) => before.live.has(name)
+    :replace(outgoing, incoming) =>
+      before.live.has(outgoing) and declared.has(incoming) and not before.live.has(incoming)
     :create_table(made) => not before.schema.has(made.name) and can_declare(made.columns)
     :drop_table(name) => before.schema.has(name)
     :rename_table(name, new_name) => before.schema.has(name) and not before.schema.has(new_name)

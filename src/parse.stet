@@ -186,6 +186,7 @@ fn parse_step(edit reader: Reader) -> Step {
 fn parse_action(edit reader: Reader) -> Action {
   if reader.eat("deploy") { return :deploy(reader.version_name()) }
   if reader.eat("retire") { return :retire(reader.version_name()) }
+  if reader.eat("replace") { return parse_replace(edit reader) }
   if reader.eat("create") { return parse_create(edit reader) }
   if reader.eat("add") { return parse_add(edit reader) }
   if reader.eat("drop") { return parse_drop(edit reader) }
@@ -202,8 +203,14 @@ fn parse_action(edit reader: Reader) -> Action {
   }
 
   fail reader.unexpected(
-    "a step (deploy, retire, create, add, drop, rename, backfill, require, relax or set)"
+    "a step (deploy, retire, replace, create, add, drop, rename, backfill, require, relax or set)"
   )
+}
+
+fn parse_replace(edit reader: Reader) -> Action {
+  outgoing = reader.version_name()
+  reader.demand_before_version("with")
+  :replace(outgoing, reader.version_name())
 }
 
 fn parse_create(edit reader: Reader) -> Action {

@@ -93,6 +93,8 @@ test "a step is printed as it was written" {
   text = each(
     "deploy v2",
     "retire v1",
+    "replace v1 with v2",
+    "replace with-cache with 2.0-rc1",
     "drop table t",
     "rename table t to u",
     "add column t.a",
@@ -134,12 +136,24 @@ test "a mistake in a plan is reported with its line" {
   expect error_in(`plan from v1 { drop trigger t.a }`) == "in:1: expected 'from', but found '}'"
 }
 
+test "a replace needs its with, and both versions" {
+  for (rest, message) in [
+    ("v1 v2", "'with', but found 'v2'"),
+    ("v1", "'with', but found '}'"),
+    ("with v2", "'with', but found 'v2'"),
+    ("v1 with-cache", "'with', but found 'with-cache'"),
+    ("v1 with", "the name of a version, but found '}'"),
+  ] {
+    expect error_in("plan from v1 \{ replace {rest} }") == "in:1: expected {message}"
+  }
+}
+
 test "a word that isn't in the language is never taken for one that is" {
   expect error_in(`version v { q: upsert into t (a) }`)
     == "in:1: expected 'select', 'insert', 'update' or 'delete', but found 'upsert'"
   expect error_in(`plan from v1 { deployed v2 }`)
-    == "in:1: expected a step (deploy, retire, create, add, drop, rename, backfill, require, relax "
-      + "or set), but found 'deployed'"
+    == "in:1: expected a step (deploy, retire, replace, create, add, drop, rename, backfill, "
+      + "require, relax or set), but found 'deployed'"
   expect error_in(`plan from v1 { create index t.a }`)
     == "in:1: expected 'table' or 'trigger', but found 'index'"
   expect error_in(`plan from v1 { drop index t.a }`)
@@ -179,7 +193,7 @@ test "a select may begin with a column that's named from" {
 const keywords: List<Text> = `
   table version plan required default filled copy of synced extends remove select from insert into
   update set delete where undo deploy retire create add drop rename backfill require relax column to
-  trigger
+  trigger replace with
   `.words()
   .map(word => "{word}")
 
@@ -205,6 +219,7 @@ test "any keyword can name a table or a column, wherever a query or a step has o
     }
 
     steps = [
+      "replace {t} with {c}",
       "rename table {t} to {c}",
       "add column {t}.{c} copy of {c} default",
       "rename column {t}.{c} to {c}",

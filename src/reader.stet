@@ -47,6 +47,16 @@ pub fn Reader.demand(edit self, token: Str) {
   if not @eat(token) { fail @unexpected("'{token}'") }
 }
 
+// Unlike demand, this doesn't take the keyword from the front of a version such as `with-cache`.
+pub fn Reader.demand_before_version(edit self, keyword: Str) {
+  word = @scanner.rest[..@scanner.rest.skip(0, version_bytes)]
+  if not word.is_empty() and word != keyword {
+    fail @error("expected '{keyword}', but found '{word}'")
+  }
+
+  @demand(keyword)
+}
+
 // `kind` says what is being named, as in "table".
 pub fn Reader.name(edit self, kind: Str) -> Text { @word(name_bytes, kind) }
 

@@ -14,6 +14,7 @@ pub spec fn opposite(action: Action) -> [Action] {
   match action {
     :deploy(version) => [:retire(version)]
     :retire(version) => [:deploy(version)]
+    :replace(from, to) => [:replace(to, from)]
     :create_table(made) => [:drop_table(made.name)]
     :rename_table(from, to) => [:rename_table(to, from)]
     :alter(owner, :add(added)) => [:alter(owner, :drop(added.name))]

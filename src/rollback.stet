@@ -93,6 +93,7 @@ fn reversal(action: Action) -> List<Action>? {
   match action {
     :deploy(version) => [:retire(version)]
     :retire(version) => [:deploy(version)]
+    :replace(outgoing, incoming) => [:replace(incoming, outgoing)]
     :create_table(declared) => [:drop_table(declared.name)]
     :drop_table(_) => none
     :rename_table(name, new_name) => [:rename_table(new_name, name)]

@@ -82,6 +82,7 @@ pub data Step { action: Action, undo: List<Action>?, at: Location }
 pub type Action =
   | deploy(version: Text)
   | retire(version: Text)
+  | replace(outgoing: Text, incoming: Text)
   | create_table(TableDeclaration)
   | drop_table(table_name: Text)
   | rename_table(table_name: Text, new_name: Text)
@@ -105,6 +106,7 @@ pub Action is Shown {
     match self {
       :deploy(version) => "deploy {version}"
       :retire(version) => "retire {version}"
+      :replace(outgoing, incoming) => "replace {outgoing} with {incoming}"
       :create_table(declared) => "create table {declared.name}"
       :drop_table(name) => "drop table {name}"
       :rename_table(name, new_name) => "rename table {name} to {new_name}"
