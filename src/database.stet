@@ -173,22 +173,22 @@ pub fn Database.apply(edit self, action: Action, declared_versions: Versions) {
   proof requiring_breaks_nothing(old @schema, action, old @next_table_id, changed, @live, @schema)
 }
 
-// Every query of every version that may be live is valid.
-pub spec fn Database.is_healthy(self) -> Bool {
-  every _, version in @live {
+// Every query of each of these versions is valid.
+pub spec fn Database.serves(self, running: Versions) -> Bool {
+  every _, version in running {
     every query in version.queries { is_valid(query, @schema) }
   }
 }
 
-// The faults name each live query that isn't valid, and no other.
-pub spec fn Database.is_described_by(self, faults: [QueryFault]) -> Bool {
-  (every name, version in @live {
+// The faults name each query of these versions that isn't valid, and no other.
+pub spec fn Database.is_described_by(self, faults: [QueryFault], running: Versions) -> Bool {
+  (every name, version in running {
     every query in version.queries {
       is_valid(query, @schema) or any found in faults { is_about(found, name, query) }
     }
   })
     and every found in faults {
-      any name, version in @live {
+      any name, version in running {
         any query in version.queries {
           is_about(found, name, query) and not is_valid(query, @schema)
         }
@@ -200,12 +200,12 @@ pub spec fn is_about(found: QueryFault, version: Text, query: Query) -> Bool {
   found.version == version and found.query == query.name and found.at == query.at
 }
 
-pub fn Database.faults(self) -> List<QueryFault> {
-  claim result.is_empty() == @is_healthy()
-  claim @is_described_by(result)
+pub fn Database.faults_among(self, running: Versions) -> List<QueryFault> {
+  claim result.is_empty() == @serves(running)
+  claim @is_described_by(result, running)
 
   var found = List<QueryFault>()
-  for name, version in @live { found += faults_in(name, version.queries, @schema) }
+  for name, version in running { found += faults_in(name, version.queries, @schema) }
   found
 }
 

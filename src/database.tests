@@ -11,6 +11,8 @@ fn Database.run(edit self, steps: [Str]) {
   for step in steps { @apply(step_of(step).action, versions_of(declared)) }
 }
 
+fn Database.faults(self) -> List<QueryFault> { @faults_among(@live) }
+
 fn with_new_copy() -> Database {
   var database = Database()
   database.run([`create table t { a required }`, "deploy old", "add column t.b copy of a"])

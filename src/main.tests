@@ -819,3 +819,57 @@ test "a replace that lacks its with exits with 2" with scenarios {
     expect run_command("plan.roll") == input_error("plan.roll:5: expected 'with', but found 'v2'")
   })
 }
+
+test "the version that a replace takes down may read what the new one spoils" with scenarios {
+  plan = """
+    table users \{ name; full_name copy of name synced }
+    version v1 \{ profile: select name? from users }
+    version v2 \{ rename: update users set full_name }
+    plan from v1 \{
+      replace v1 with v2 undo \{ retire v2; backfill users.name from full_name; deploy v1 }
+      add column users.age
+    }
+    """
+  expected = """
+    step  live  rollback  action
+       0  v1              start
+       1  v2    yes       replace v1 with v2  <- UNSAFE
+                            users.name may be stale (v2/rename doesn't keep it synced)
+       2  v2    yes       add column users.age
+                            users.age may have nulls (not backfilled yet)
+
+    Last step that still permits rollback: 2 (add column users.age)
+
+    plan.roll:2: step 1: v1/profile reads users.name, which may be stale (v2/rename doesn't keep it synced)
+    UNSAFE: 1 problem.
+    """
+  check_report(plan, expected, exit_code: 1)
+}
+
+test "a query that's broken stays so until the replace that takes it down is over" with scenarios {
+  plan = """
+    table t \{ a }
+    version v1 \{ show: select a? from t }
+    version v2 \{ show: select b? from t }
+    plan from v1 \{
+      rename column t.a to b
+      replace v1 with v2
+      replace v1 with v2
+    }
+    """
+  expected = """
+    step  live  rollback  action
+       0  v1              start
+       1  v1    yes       rename column t.a to b  <- UNSAFE
+       2  v2    no        replace v1 with v2  <- UNSAFE
+       3  v2    no        replace v1 with v2  <- REFUSED
+
+    Last step that still permits rollback: 1 (rename column t.a to b)
+    No rollback after step 2: undoing step 2 by 'replace v2 with v1', v1/show uses t.a, which doesn't exist
+
+    plan.roll:2: steps 1-2: v1/show uses t.a, which doesn't exist
+    plan.roll:7: step 3: can't replace v1 with v2: v1 isn't live
+    UNSAFE: 2 problems.
+    """
+  check_report(plan, expected, exit_code: 1)
+}

@@ -53,7 +53,7 @@ pub fn Review.of(planned: Release) -> Review {
 pub fn Review.is_safe(self) -> Bool {
   claim result
     == (@undo_mistakes.is_empty()
-      and every stage in @stages { stage.refusal is none and stage.state.is_healthy() })
+      and every stage in @stages { stage.refusal is none and stage.is_healthy() })
 
   @undo_mistakes.is_empty() and @stages.all(stage => stage.is_safe())
 }

@@ -25,8 +25,8 @@ pub data Rollback { moves: List<Move>, stages: List<Stage>, obstacle: Obstacle? 
 // The first stage may be broken, since that's a reason to roll back, unless it's also the last.
 pub spec fn leads_back(way: [Stage], start: Database) -> Bool {
   way.last() is some(end)
-    and (every at in 1..way.size { way[at].refusal is none and way[at].state.is_healthy() })
-    and end.state.is_healthy()
+    and (every at in 1..way.size { way[at].refusal is none and way[at].is_healthy() })
+    and end.is_healthy()
     and (every name: Text { end.state.live.has(name) == start.live.has(name) })
     and restores(end.state.schema, start.schema)
 }
@@ -120,7 +120,7 @@ fn column_reversal(alteration: Alteration) -> List<Alteration>? {
 fn obstacle_on(way: [Stage], moves: [Move]) -> Obstacle? {
   require way.size == moves.size + 1
   claim (result is none)
-    == every at in 1..way.size { way[at].refusal is none and way[at].state.is_healthy() }
+    == every at in 1..way.size { way[at].refusal is none and way[at].is_healthy() }
 
   for at in 1..way.size {
     if way[at].refusal is some(reason) { return :refused(moves[at - 1], reason) }

@@ -157,3 +157,19 @@ test "a query that breaks in an undo block isn't a mistake, and doesn't hide one
   expect mistake_in("deploy both") is none
   expect mistake_in("deploy both; deploy v9") == "there's no version v9"
 }
+
+test "both versions are live while a replace is undone" {
+  steps = "add column t.b copy of a; retire old; backfill t.b from a; deploy reader"
+  expect outcome(steps) == "yes"
+
+  // This would end well too, but reader is still live when old's first insert comes.
+  expect outcome("{steps} undo \{ replace reader with old; retire old }")
+    == "undoing step 4 by 'replace reader with old', "
+      + "reader/show reads t.b, which may be stale (old/add doesn't keep it synced)"
+}
+
+test "a version that's broken has to be retired before the one that it replaced comes back" {
+  expect outcome("replace old with both")
+    == "undoing step 1 by 'replace both with old', both/add uses t.b, which doesn't exist"
+  expect outcome(`replace old with both undo { retire both; deploy old }`) == "yes"
+}

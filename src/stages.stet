@@ -1,24 +1,30 @@
 // Walks through a list of actions, and checks the database after each.
 import ./database { Database, QueryFault, Refusal }
-import ./effects { can_take, can_take_but_for_data, leads_to }
+import ./effects { can_take, can_take_but_for_data, is_deployed, leads_to }
 import ./syntax { Action }
 import ./versions { Versions }
 
 pub type Stage {
   pub readonly state: Database,
+  // The versions that may be live at some time in this stage. After a replace, that's one more than
+  // the state has.
+  pub readonly running: Versions,
   pub readonly refusal: Refusal?,  // Why the action that leads here changed nothing.
   pub readonly faults: List<QueryFault>,
 }
-  claim @faults.is_empty() == @state.is_healthy()
-  claim @state.is_described_by(@faults)
+  claim @faults.is_empty() == @state.serves(@running)
+  claim @state.is_described_by(@faults, @running)
 
-fn Stage.of(take state: Database, refusal: Refusal?) -> Stage {
-  faults = state.faults()
-  Stage { state, refusal, faults }
+fn Stage.of(take state: Database, take running: Versions, refusal: Refusal?) -> Stage {
+  faults = state.faults_among(running)
+  Stage { state, running, refusal, faults }
 }
 
+// Every query of every version that may be live is valid.
+pub spec fn Stage.is_healthy(self) -> Bool { @state.serves(@running) }
+
 pub fn Stage.is_safe(self) -> Bool {
-  claim result == (@refusal is none and @state.is_healthy())
+  claim result == (@refusal is none and @is_healthy())
 
   @refusal is none and @faults.is_empty()
 }
@@ -31,9 +37,20 @@ pub fn Stage.after(self, action: Action, declared: Versions) -> Stage {
     identical(result.state, @state)
   }
 
+  claim if result.refusal is none and action is :replace(_, incoming) {
+    is_deployed(@state.live, :deploy(incoming), declared, result.running)
+  } else {
+    identical(result.running, result.state.live)
+  }
+
   var state = copy @state
-  state.apply(action, declared) catch refusal { return Stage.of(state, refusal) }
-  Stage.of(state, none)
+  state.apply(action, declared) catch refusal { return Stage.of(state, @state.live, refusal) }
+  :replace(_, incoming) = action else return Stage.of(state, state.live, none)
+
+  // The new version comes up before the old one goes down, so the old one meets what it writes.
+  var running = copy @state.live
+  running[incoming] = declared[incoming]
+  Stage.of(state, running, none)
 }
 
 // The stages are the start, and then what each action makes of the one before.
@@ -45,6 +62,7 @@ pub spec fn is_walk(
 ) -> Bool {
   walked.size == actions.size + 1
     and identical(walked[0].state, start)
+    and identical(walked[0].running, start.live)
     and walked[0].refusal is none
     and every at in 0..actions.size {
       identical(walked[at + 1], walked[at].after(actions[at], declared))
@@ -62,7 +80,7 @@ pub fn walk(start: Database, actions: [Action], declared: Versions) -> List<Stag
     }
   }
 
-  var walked: List<Stage> = [Stage.of(start, none)]
+  var walked: List<Stage> = [Stage.of(start, start.live, none)]
   for at, action in actions { walked.push(walked[at].after(action, declared)) }
 
   walked
