@@ -125,7 +125,8 @@ test "undo blocks can keep rollback open past a dropped column" with scenarios {
 }
 
 test "what's printed for a random release, and the exit code, agree with the model" with scenarios {
-  var dice = Dice(each(100..120), has_triggers: each(false, true))
+  seed = each(100..126)
+  var dice = Dice(seed, has_triggers: each(false, true), has_replaces: seed >= 120)
   with_tool(() => {
     for _ in 0..100 {
       sample = dice.release()

@@ -8,6 +8,7 @@ pub data Query { verb: Verb, table_name: Text, reads: List<Read> = [], writes: L
 
 pub type Action =
   | set_live(version: Int, Bool)
+  | replace(outgoing: Int, incoming: Int)
   | create(table_name: Text, List<NewColumn>)
   | drop(table_name: Text)
   | rename(table_name: Text, new_name: Text)
@@ -49,6 +50,10 @@ pub fn World.after(self, action: Action) -> World? {
     :set_live(version, is_live) => {
       if @live.has(version) == is_live { return none }
       if is_live { next.live.add(version) } else { next.live.swap_remove(version) }
+    }
+    :replace(outgoing, incoming) => {
+      if not @live.has(outgoing) { return none }
+      return (try @after(:set_live(incoming, true))).after(:set_live(outgoing, false))
     }
     :create(name, columns) => {
       if @tables.has(name) { return none }
@@ -95,6 +100,15 @@ pub fn World.faults(self) -> Set<Text> {
   }
 
   found
+}
+
+// Says how queries fail halfway through an action, which only a replace has time for.
+pub fn World.faults_during(self, action: Action) -> Set<Text> {
+  if action is :replace(outgoing, incoming) and @live.has(outgoing) {
+    @after(:set_live(incoming, true))?.faults() else Set()
+  } else {
+    Set()
+  }
 }
 
 fn World.missing(self, query: Query) -> List<Text> {

@@ -131,7 +131,7 @@ fn check_verdict(sample: Sample, lines: [Text]) {
       expected.add((number, "in its undo block, can't {action}"))
     }
 
-    for fault in outcome.world.faults() { expected.add((number, fault)) }
+    for fault in outcome.faults() { expected.add((number, fault)) }
   }
 
   expect reported == expected

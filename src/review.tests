@@ -35,15 +35,14 @@ fn findings_of(outcome: Outcome) -> Findings {
   Findings {
     is_refused: outcome.is_refused,
     undo_mistake: outcome.undo_mistake,
-    bad_queries: Set.of(outcome.world.faults().map(fault => "{fault.cut(' ').0}")),
+    bad_queries: Set.of(outcome.faults().map(fault => "{fault.cut(' ').0}")),
     nulls: Set.of(columns.filter(column => column.has_null).map(column => column.name)),
     stale: Set.of(columns.filter(column => column.is_stale).map(column => column.name)),
     permits_rollback: outcome.permits_rollback,
   }
 }
 
-test "the checker agrees with a database that runs the queries" {
-  var dice = Dice(each(0..40), has_triggers: each(false, true))
+fn compare_with_model(take dice: Dice) {
   for _ in 0..500 {
     sample = dice.release()
     reviewed = Review.of(release.assemble(parse("in", sample.text)))
@@ -54,4 +53,12 @@ test "the checker agrees with a database that runs the queries" {
         == (number, findings_of(outcome), sample.text)
     }
   }
+}
+
+test "the checker agrees with a database that runs the queries" {
+  compare_with_model(Dice(each(0..40), has_triggers: each(false, true)))
+}
+
+test "it agrees where versions are replaced too" {
+  compare_with_model(Dice(each(40..50), has_triggers: each(false, true), has_replaces: true))
 }

@@ -9,14 +9,15 @@ const step_count = 8
 data Step { action: Action, undo: List<Action>? }
 
 // Few names are drawn, and some more often than others, so that steps and queries meet.
-pub type Dice { rng: Rng, table_names: List<Text>, has_triggers: Bool }
+pub type Dice { rng: Rng, table_names: List<Text>, has_triggers: Bool, has_replaces: Bool }
 
 // Half of the seeds keep to one table, where columns meet most often.
-pub fn Dice.new(seed: Int, has_triggers: Bool = false) -> Dice {
+pub fn Dice.new(seed: Int, has_triggers: Bool = false, has_replaces: Bool = false) -> Dice {
   Dice {
     rng: random.new(seed),
     table_names: if seed % 2 == 0 { ["t"] } else { ["t", "t", "u", "u", "w"] },
     has_triggers,
+    has_replaces,
   }
 }
 
@@ -85,6 +86,10 @@ fn Dice.change(edit self) -> Change {
 }
 
 fn Dice.action(edit self) -> Action {
+  if @has_replaces and @chance(35) {
+    return :replace(@below(version_count), @below(version_count))
+  }
+
   name = @table_name()
   match @below(if @table_names.size == 1 { 28 } else { 34 }) {
     0..=9 => :set_live(@below(version_count), @chance(50))
@@ -139,6 +144,7 @@ fn action_title(action: Action) -> Text {
   match action {
     :set_live(version, true) => "deploy v{version}"
     :set_live(version, false) => "retire v{version}"
+    :replace(outgoing, incoming) => "replace v{outgoing} with v{incoming}"
     :create(t, _) => "create table {t}"
     :drop(t) => "drop table {t}"
     :rename(t, new_name) => "rename table {t} to {new_name}"
@@ -169,6 +175,7 @@ fn step_text(step: Step) -> Text {
 fn opposite(action: Action) -> List<Action>? {
   match action {
     :set_live(version, flag) => [:set_live(version, not flag)]
+    :replace(outgoing, incoming) => [:replace(incoming, outgoing)]
     :create(t, _) => [:drop(t)]
     :rename(t, new_name) => [:rename(new_name, t)]
     :alter(t, :add(column)) => [:alter(t, :drop(column.name))]
@@ -196,6 +203,7 @@ fn way_back(taken: [(Int, Step)]) -> List<(Int, Action)>? {
 fn leads_back(moves: [(Int, Action)], reached: World, start: World) -> Bool {
   var world = copy reached
   for (_, action) in moves {
+    if not world.faults_during(action).is_empty() { return false }
     world = world.after(action) else return false
     if not world.faults().is_empty() { return false }
   }
@@ -255,13 +263,16 @@ pub data Outcome {
   action: Text,
   is_refused: Bool = false,
   undo_mistake: Text? = none,
+  faults_during: Set<Text> = Set(),
   world: World,
   moves_back: List<(Int, Text)> = [],
   permits_rollback: Bool = true,
 }
 
+pub fn Outcome.faults(self) -> Set<Text> { @faults_during.union(@world.faults()) }
+
 pub fn Outcome.is_safe(self) -> Bool {
-  not @is_refused and @undo_mistake is none and @world.faults().is_empty()
+  not @is_refused and @undo_mistake is none and @faults().is_empty()
 }
 
 // Each query and each step has a line of the text to itself. Outcome 0 is the start.
@@ -326,6 +337,7 @@ fn Dice.steps(edit self, start: World, is_careful: Bool) -> (Text, List<Outcome>
       action: action_title(step.action),
       is_refused: next is none,
       undo_mistake: (next?.mistake_in(step.undo else [])).map(action => action_title(action)),
+      faults_during: before.world.faults_during(step.action),
       world,
       moves_back: (way else []).map(((number, action)) => (number, action_title(action))),
       permits_rollback: way is some(moves) and leads_back(moves, world, start),
@@ -394,4 +406,16 @@ test "the releases with triggers have a fair share of chains and loops" {
   }
 
   expect chains >= 200 and loops >= 100
+}
+
+test "the releases with replaces have a fair share that break a query only while both are live" {
+  var dice = Dice(each(0, 1), has_replaces: true)
+  replaces = List
+    .filled_by(500, _ => dice.release().outcomes)
+    .flat_map(outcomes => outcomes.filter(outcome => outcome.action.starts_with("replace")))
+  expect replaces.count(step => step.is_safe() and step.permits_rollback) >= 100
+  expect replaces.count(step => step.is_refused) >= 100
+  expect replaces.count(
+    step => not step.faults_during.is_empty() and step.world.faults().is_empty()
+  ) >= 30
 }
