@@ -95,7 +95,16 @@ pub fn Database.apply(edit self, action: Action, declared_versions: Versions) {
   // A version may be live from the step that brings it up until the step that takes it down.
   claim if succeeds { is_deployed(old @live, action, declared_versions, @live) }
 
-  claim if succeeds and action is :deploy(_) { is_exposed(old @schema, @live, @schema) }
+  claim if succeeds and action is :deploy(_) | :replace(_, _) {
+    is_exposed(old @schema, @live, @schema)
+  }
+
+  // A replace takes down one version, brings up the other, and touches no third.
+  claim if succeeds and action is :replace(outgoing, incoming) {
+    not @live.has(outgoing) and @live.has(incoming) and every name: Text {
+      name == outgoing or name == incoming or identical(@live.get(name), (old @live).get(name))
+    }
+  }
 
   // Nothing but a backfill that gets to it makes a column complete. Retiring the writer doesn't,
   // and nor does creating a trigger.

@@ -1,6 +1,6 @@
 // Walks through a list of actions, and checks the database after each.
 import ./database { Database, QueryFault, Refusal }
-import ./effects { can_take, can_take_but_for_data, is_deployed, leads_to }
+import ./effects { can_take, can_take_but_for_data, is_deployed, is_exposed, leads_to }
 import ./syntax { Action }
 import ./versions { Versions }
 
@@ -12,10 +12,13 @@ pub type Stage {
   pub readonly refusal: Refusal?,  // Why the action that leads here changed nothing.
   pub readonly faults: List<QueryFault>,
 }
+  claim every name, _ in @state.live { identical(@running.get(name), @state.live.get(name)) }
   claim @faults.is_empty() == @state.serves(@running)
   claim @state.is_described_by(@faults, @running)
 
 fn Stage.of(take state: Database, take running: Versions, refusal: Refusal?) -> Stage {
+  proved require every name, _ in state.live { identical(running.get(name), state.live.get(name)) }
+
   faults = state.faults_among(running)
   Stage { state, running, refusal, faults }
 }
@@ -43,6 +46,10 @@ pub fn Stage.after(self, action: Action, declared: Versions) -> Stage {
     identical(result.running, result.state.live)
   }
 
+  claim if result.refusal is none and action is :deploy(_) | :replace(_, _) {
+    is_exposed(@state.schema, result.state.live, result.state.schema)
+  }
+
   var state = copy @state
   state.apply(action, declared) catch refusal { return Stage.of(state, @state.live, refusal) }
   :replace(_, incoming) = action else return Stage.of(state, state.live, none)
@@ -51,6 +58,35 @@ pub fn Stage.after(self, action: Action, declared: Versions) -> Stage {
   var running = copy @state.live
   running[incoming] = declared[incoming]
   Stage.of(state, running, none)
+}
+
+// Writing a replace hides no problem that deploying its new version would show, and adds none.
+pub proof fn replacing_hides_nothing(
+  before: Stage,
+  outgoing: Text,
+  incoming: Text,
+  declared: Versions,
+) {
+  require before.state.live.has(outgoing)
+  require before.after(:replace(outgoing, incoming), declared) returns _
+  require before.after(:deploy(incoming), declared) returns _
+  claim before.after(:replace(outgoing, incoming), declared).is_safe()
+    == before.after(:deploy(incoming), declared).is_safe()
+
+  replaced = before.after(:replace(outgoing, incoming), declared)
+  deployed = before.after(:deploy(incoming), declared)
+  prove (replaced.refusal is none) == (deployed.refusal is none)
+  if replaced.refusal is none {
+    database.outgoing_spoils_no_more(
+      before.state.schema, outgoing, before.state.live, replaced.running, replaced.state.live,
+      replaced.state.schema,
+    )
+    database.exposures_agree(
+      before.state.schema, replaced.running, replaced.state.schema, deployed.running,
+      deployed.state.schema,
+    )
+    prove replaced.is_healthy() == deployed.is_healthy()
+  }
 }
 
 // The stages are the start, and then what each action makes of the one before.

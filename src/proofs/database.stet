@@ -115,3 +115,60 @@ proof fn requiring_breaks_nothing(
     }
   }
 }
+
+// A version that was live has spoiled all that it can, so it makes no difference if it stays.
+pub proof fn outgoing_spoils_no_more(
+  before: Map<Text, Table>,
+  outgoing: Text,
+  was_live: Versions,
+  running: Versions,
+  live: Versions,
+  after: Map<Text, Table>,
+) {
+  require accounts_for_writers(before, was_live), is_exposed(before, live, after)
+  require was_live.has(outgoing), not live.has(outgoing)
+  require every name: Text {
+    identical(running.get(name), if name == outgoing { was_live.get(name) } else { live.get(name) })
+  }
+
+  claim is_exposed(before, running, after)
+
+  queries = was_live[outgoing].queries
+  prove every table_name, was in before {
+    every name: Text {
+      (if writes_null(queries, before, table_name, name) { was.nulls.has(name) })
+        and if outdates(queries, before, table_name, name) { was.stale.has(name) }
+    }
+  }
+}
+
+// The same versions make the same marks, and a query's validity depends on nothing else.
+pub proof fn exposures_agree(
+  before: Map<Text, Table>,
+  running: Versions,
+  first: Map<Text, Table>,
+  also_running: Versions,
+  second: Map<Text, Table>,
+) {
+  require is_exposed(before, running, first), is_exposed(before, also_running, second)
+  require every name: Text { identical(running.get(name), also_running.get(name)) }
+  claim every query: Query { is_valid(query, first) == is_valid(query, second) }
+
+  prove every name, _ in running {
+    also_running.has(name) and identical(running[name], also_running[name])
+  }
+
+  prove every name, _ in also_running {
+    running.has(name) and identical(running[name], also_running[name])
+  }
+
+  prove every table_name, _ in before {
+    every name: Text {
+      first[table_name].nulls.has(name) == second[table_name].nulls.has(name)
+        and first[table_name].stale.has(name) == second[table_name].stale.has(name)
+    }
+  }
+
+  prove only_spoils(first, second)
+  prove only_spoils(second, first)
+}
