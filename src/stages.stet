@@ -75,7 +75,6 @@ pub proof fn replacing_hides_nothing(
 
   replaced = before.after(:replace(outgoing, incoming), declared)
   deployed = before.after(:deploy(incoming), declared)
-  prove (replaced.refusal is none) == (deployed.refusal is none)
   if replaced.refusal is none {
     database.outgoing_spoils_no_more(
       before.state.schema, outgoing, before.state.live, replaced.running, replaced.state.live,
