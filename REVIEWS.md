@@ -55,3 +55,53 @@ Earlier tickets settled the rest. They're listed since the output doesn't warn o
    database would drop the data.
 8. **A listed rollback can't always be run as printed.** `--step` shows `create table t { a required }`
    in an `undo` block as `create table t`.
+
+## 2027-01-08, second review, at 4b0c65a
+No bug was found.
+
+### What was tried
+- 30,000 random plans that are larger than the tests draw: a table that starts with 4 to 6 columns,
+  mostly copies with triggers, five versions, and 10 to 25 steps with `undo` blocks. Each step's verdict
+  and rollback, one `--step` and the exit code were compared with a new model that keeps rows. No plan
+  was SAFE that the model found unsafe, and two were UNSAFE that it found safe. In all, 1,604 differed
+  somewhere, and each of those met one of two cautious rules that the model leaves out: a call that's
+  rejected for its null still marks the other columns, and `backfill T.D` never mends a stale copy.
+  The 19,785 plans that met neither rule all agreed.
+- README.md's two worked plans, and all 23 cases that the tickets in the history gave.
+- Every byte at the end of a comment, a 100 MB input, slow non-blocking pipes in and out, `-` twice, odd
+  file names, and odd numbers for `--step`.
+- Releases of 62 steps like test/large.sh, each larger in one way. With four running at once, 3,000
+  tables took 21 s and 1.2 GB, 100 columns a table 57 s, an `undo` block on every step 33 s, and 20 live
+  versions of 2,000 queries each 130 s. Alone, 62 deploys with no `retire` took 124 s. Those last two
+  aren't counted as bugs, since SPEC.md has old and new code live together only briefly.
+
+### For the owner to decide
+These are in addition to the eight above. None breaks a rule as it stands.
+
+9. **A forgotten `copy of` makes a plan that loses writes SAFE.** What v1 writes after the backfill
+   never reaches `full_name`, and goes with the drop. A move to another table is SAFE in the same way,
+   and there the user can't say `copy of` at all.
+
+       table u { name required }
+       version v1 { w: update u set name }; version v2 { r: select full_name from u }
+       plan from v1 { add column u.full_name; backfill u.full_name; replace v1 with v2; drop column u.name }
+
+10. **A `synced` copy of a stale copy counts as current.** With `table t { a required; b copy of a;
+    c copy of b synced }`, reading `c?` and dropping `a` is SAFE. A user may mean only that `c` matches
+    `b`, and then the only good data is dropped.
+11. **The original column can't be declared stale.** A safe plan can leave it so, by deploying and
+    retiring a job that writes only the copy. The next plan, or the second half of one that's split as
+    README.md advises, starts with the original current, so reading it and dropping the copy is SAFE.
+    As one plan, that's UNSAFE. The user has to know to turn `copy of` around.
+12. **A backfill that destroys meaningful nulls permits rollback.** With `table t { deleted_at }` and a
+    live `select from t where deleted_at?`, `backfill t.deleted_at` is SAFE, and `--step 1` says
+    "Rollback is possible." Nothing can tell afterward which rows were null.
+13. **A rollback can lose a constraint without saying so.** If `a` is `required default` and `b` is its
+    synced copy, `drop column t.a undo { add column t.a copy of b; backfill t.a from b }` permits
+    rollback, though `a` comes back with neither attribute.
+14. **A plan that forgets its `deploy` is SAFE.** `plan from v1 { retire v1; drop table t }` ends with
+    nothing live, and exits with 0. A declared v2 isn't checked, even if its table doesn't exist.
+15. **A release with many problems needs far more memory than README.md's 80 MB.** Take the word
+    `required` out of the input that test/large.sh makes, as a first draft might. It's rightly UNSAFE,
+    with 73,220 problems, but took 21 s and 990 MB, against 5 s and 74 MB. With longer names it took
+    30 s and 1.3 GB, which a small CI machine may not have.
