@@ -151,6 +151,13 @@ fn check_report(plan: Str, expected: Str, exit_code: u8, options: Str = "") {
   })
 }
 
+fn check_input_error(plan: Str, message: Str) {
+  with_tool(() => {
+    write_file("plan.roll", plan)
+    expect run_command("plan.roll") == input_error(message)
+  })
+}
+
 test "a column can't be dropped in favor of a copy that was never backfilled" with scenarios {
   plan = """
     table users \{ id required default; name }
@@ -395,10 +402,7 @@ test "a second starting trigger into a column exits with 2" with scenarios {
     plan from v1 \{
     }
     """
-  with_tool(() => {
-    write_file("plan.roll", plan)
-    expect run_command("plan.roll") == input_error("plan.roll:3: t.b has a trigger already")
-  })
+  check_input_error(plan, "plan.roll:3: t.b has a trigger already")
 }
 
 test "triggers let a column be renamed in two versions" with scenarios {
@@ -815,10 +819,7 @@ test "a replace that lacks its with exits with 2" with scenarios {
       replace v1 v2
     }
     """
-  with_tool(() => {
-    write_file("plan.roll", plan)
-    expect run_command("plan.roll") == input_error("plan.roll:5: expected 'with', but found 'v2'")
-  })
+  check_input_error(plan, "plan.roll:5: expected 'with', but found 'v2'")
 }
 
 test "the version that a replace takes down may read what the new one spoils" with scenarios {
@@ -873,4 +874,69 @@ test "a query that's broken stays so until the replace that takes it down is ove
     UNSAFE: 2 problems.
     """
   check_report(plan, expected, exit_code: 1)
+}
+
+const stray_attribute = "would start a new column: join it to the line above, or put ';' before it"
+
+test "an attribute on a line of its own exits with 2" with scenarios {
+  plan = """
+    table users \{
+      id required default
+      name
+        required
+    }
+    version v1 \{ sign_up: insert into users () }
+    plan from v1 \{
+    }
+    """
+  check_input_error(plan, "plan.roll:4: 'required' {stray_attribute}")
+}
+
+test "it does in a new table too, past a comment and a blank line" with scenarios {
+  plan = """
+    table users \{ id required default }
+    version v1 \{ count: select from users }
+    plan from v1 \{
+      create table notes \{
+        id required default
+        state  # Set by the database.
+
+        default required
+      }
+    }
+    """
+  check_input_error(plan, "plan.roll:8: 'default' {stray_attribute}")
+}
+
+test "a column may have an attribute's name if it's the first, or follows a ;" with scenarios {
+  plan = """
+    table fields \{
+      required filled
+      label;
+      default
+      kind
+      ; filled required
+      copy
+    }
+    version v1 \{ show: select required, default?, filled from fields }
+    plan from v1 \{
+      add column fields.synced default
+    }
+    """
+  expected = """
+    After step 1 (add column fields.synced default), live: v1
+      fields.required is complete
+      fields.label may have nulls (not declared filled)
+      fields.default may have nulls (not declared filled)
+      fields.kind may have nulls (not declared filled)
+      fields.filled is complete, required
+      fields.copy may have nulls (not declared filled)
+      fields.synced is complete, with a default
+
+    Rollback is possible.
+      undo step 1: drop column fields.synced
+
+    SAFE: every query of every live version is valid at every step.
+    """
+  check_report(plan, expected, exit_code: 0, options: "--step 1")
 }
