@@ -184,6 +184,20 @@ test "comments, blanks and the kind of line break change nothing, not even a lin
   }
 }
 
+test "a line break inside a statement is refused, so it can't change what the statement says" {
+  var dice = Dice(each(0..4), has_triggers: true, has_replaces: true)
+  breaks = ["\n", "\r\n", "\r", "\n\n  ", " # ;\n", "\n# ;\n"]
+  for _ in 0..25 {
+    text = dice.release().text
+    for at, byte in text.bytes {
+      if byte != ' ' { continue }
+      is_allowed = text[at - 1] is '{' | ';' | ',' or text[at + 1] == '}'
+      broken = "{text[..at]}{breaks[dice.below(breaks.size)]}{text[at + 1..]}"
+      expect (error_in(broken) == "no error", broken) == (is_allowed, broken)
+    }
+  }
+}
+
 test "a select may begin with a column that's named from" {
   expect query_of("select from, to from mail").reads
     == [read_of("mail", "from"), read_of("mail", "to")]
