@@ -25,6 +25,8 @@
 10. The order in which the starting triggers are declared changes no verdict.
 11. A `replace` leaves every version but its own two live or not, as it was.
 12. A refused `replace` changes nothing: both of its versions stay as they were.
+13. Putting a line break before a column's attribute never changes a verdict unnoticed: the input is
+    refused.
 
 These hold with triggers as without, in plans and in rollbacks.
 
@@ -87,4 +89,4 @@ These hold with triggers as without, in plans and in rollbacks.
 - The hints in a syntax error list `trigger` and `replace` wherever they may come.
 - A line break is LF, CR LF or CR, and any of them ends a comment.
 - Names are ASCII letters, digits and `_`, and case matters. A version's may also have `.` and `-`.
-  No keyword is reserved.
+  No keyword is reserved, though a column with an attribute's name may need a `;` before it.

@@ -30,11 +30,27 @@ fn parse_table(edit reader: Reader) -> TableDeclaration {
   TableDeclaration { name, columns: reader.block(parse_table_entry), at }
 }
 
-// People who are used to SQL will write a type or a comma here, so say what's allowed.
 fn parse_table_entry(edit reader: Reader) -> ColumnDeclaration {
   column = parse_column(edit reader)
-  if reader.is_at_statement_end() { return column }
-  fail reader.unexpected("'required', 'default', 'filled', 'copy of', 'synced' or a new line")
+
+  // People who are used to SQL will write a type or a comma here, so say what's allowed.
+  if not reader.is_at_statement_end() {
+    fail reader.unexpected("'required', 'default', 'filled', 'copy of', 'synced' or a new line")
+  }
+
+  check_no_stray_attribute(reader.past_line_breaks())
+  column
+}
+
+// `copy of C` isn't listed, since it can't be read as a column.
+fn check_no_stray_attribute(next_line: Reader) {
+  for word in ["required", "default", "filled", "synced"] {
+    if next_line.is_at(word) {
+      fail next_line.error(
+        "'{word}' would start a new column: join it to the line above, or put ';' before it"
+      )
+    }
+  }
 }
 
 fn parse_column(edit reader: Reader) -> ColumnDeclaration {

@@ -26,7 +26,7 @@ test "a table's columns keep their attributes" {
 
 test "a keyword can name a table or a column" {
   [:starting_table(odd)] =
-    parse("in", "table table \{ required\ndefault default }") else panic("expected one table")
+    parse("in", "table table \{ required;\ndefault default }") else panic("expected one table")
   expect odd.columns == [
     ColumnDeclaration { name: "required" },
     ColumnDeclaration { name: "default", has_default: true },

@@ -34,6 +34,13 @@ pub fn Reader.unexpected(self, wanted: Str) -> InputError {
 
 pub fn Reader.is_at(self, keyword: Str) -> Bool { @next_word() == keyword }
 
+// Looks ahead, past any comments and blank lines, but not past a semicolon.
+pub fn Reader.past_line_breaks(self) -> Reader {
+  var ahead = copy self
+  while ahead.eat_line_break() {}
+  ahead
+}
+
 // Consumes a keyword or a punctuation mark if it comes next.
 pub fn Reader.eat(edit self, token: Str) -> Bool {
   word = @next_word()
