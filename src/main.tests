@@ -940,3 +940,39 @@ test "a column may have an attribute's name if it's the first, or follows a ;" w
     """
   check_report(plan, expected, exit_code: 0, options: "--step 1")
 }
+
+test "a synced copy of a copy that isn't synced exits with 2" with scenarios {
+  plan = """
+    table t \{ a required; b copy of a; c copy of b synced }
+    version v1 \{ get: select c? from t }
+    plan from v1 \{
+      drop column t.a
+    }
+    """
+  check_input_error(plan, "plan.roll:1: c can't be synced, since b isn't")
+}
+
+test "a copy can be synced with the original, or with a copy that's synced" with scenarios {
+  plan = """
+    table t \{ a required; b copy of a; c copy of a synced filled; d copy of c synced filled }
+    version v1 \{ get: select c, d from t }
+    plan from v1 \{
+      retire v1
+      drop column t.a
+      deploy v1
+    }
+    """
+  expected = """
+    step  live  rollback  action
+       0  v1              start
+       1  none  yes       retire v1
+       2  none  no        drop column t.a
+       3  v1    no        deploy v1
+
+    Last step that still permits rollback: 1 (retire v1)
+    No rollback after step 2: step 2 drops data, and has no undo block
+
+    SAFE: every query of every live version is valid at every step.
+    """
+  check_report(plan, expected, exit_code: 0)
+}
