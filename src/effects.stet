@@ -98,6 +98,17 @@ pub spec fn can_declare(columns: [ColumnDeclaration]) -> Bool {
   }
 }
 
+// What a synced copy names is the original, or is synced itself, and so on back to the original.
+pub spec fn is_synced_throughout(columns: [ColumnDeclaration]) -> Bool {
+  every declared in columns {
+    every source in columns {
+      if declared.is_synced and declared.copy_of == source.name {
+        source.copy_of is none or source.is_synced
+      }
+    }
+  }
+}
+
 pub spec fn has_just(made: Table, columns: [ColumnDeclaration]) -> Bool {
   (every name: Text { made.columns.has(name) == declares(columns, name) })
     and every at, declared in columns { is_as_declared(made, declared, at) }

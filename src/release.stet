@@ -1,6 +1,6 @@
 // Puts the declarations of all the files together.
 import ./database { Database }
-import ./effects { is_exposed, is_found }
+import ./effects { is_exposed, is_found, is_synced_throughout }
 import ./parse { Declaration }
 import ./syntax { InputError, Plan, Step, TriggerDeclaration, VersionDeclaration }
 import ./tables { Table }
@@ -85,6 +85,13 @@ pub fn assemble(declarations: [Declaration]) -> Release {
       has_tables(found, declarations)
         and has_triggers(found, triggers_in(declarations))
         and is_exposed(found, result.start.live, result.start.schema)
+    }
+  }
+
+  // No copy counts as current on the word of one that's declared stale.
+  claim if succeeds {
+    every declaration in declarations {
+      if declaration is :starting_table(declared) { is_synced_throughout(declared.columns) }
     }
   }
 
