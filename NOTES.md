@@ -27,6 +27,7 @@
 12. A refused `replace` changes nothing: both of its versions stay as they were.
 13. Putting a line break before a column's attribute never changes a verdict unnoticed: the input is
     refused.
+14. No plan is called safe if it has a synced copy of a copy that isn't synced.
 
 These hold with triggers as without, in plans and in rollbacks.
 
@@ -56,6 +57,7 @@ These hold with triggers as without, in plans and in rollbacks.
   there's no such trigger to drop; the column to drop or rename is at either end of one. Any other
   reason comes after these. In an `undo` block each is a mistake.
 - `synced` says nothing about nulls. A synced copy needs its own `filled`, even if its source has one.
+- A copy that can't be synced is reported at its table's line, after any other mistake in that table.
 - A column that has other copies can be dropped only while one of those is current, whether or not
   it's stale itself. A table, or a column with no copies, can always be dropped.
 - A drop is judged by the copies as it finds them, and not by what queries do afterward. Dropping the

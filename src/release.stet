@@ -2,7 +2,7 @@
 import ./database { Database }
 import ./effects { is_exposed, is_found, is_synced_throughout }
 import ./parse { Declaration }
-import ./syntax { InputError, Plan, Step, TriggerDeclaration, VersionDeclaration }
+import ./syntax { InputError, Plan, Step, TableDeclaration, TriggerDeclaration, VersionDeclaration }
 import ./tables { Table }
 import ./versions { Versions, are_versions_of, resolve }
 import ./wording
@@ -107,8 +107,12 @@ pub fn assemble(declarations: [Declaration]) -> Release {
     invariant triggers == triggers_in(declarations[..at]) and has_triggers(start.schema, [])
 
     match declaration {
-      :starting_table(declared) => start.adopt(declared) catch e {
-        fail InputError { at: declared.at, message: wording.refusal(e) }
+      :starting_table(declared) => {
+        start.adopt(declared) catch e {
+          fail InputError { at: declared.at, message: wording.refusal(e) }
+        }
+
+        check_synced(declared)
       }
       :starting_trigger(declared) => triggers.push(declared)
       :version(declared) => declared_versions.push(declared)
@@ -137,6 +141,20 @@ pub fn assemble(declarations: [Declaration]) -> Release {
   }
 
   Release { start, steps: plan.steps, versions: resolved }
+}
+
+// A copy that matches a stale one is stale too, and `synced` would make it count as current.
+fn check_synced(declared: TableDeclaration) {
+  claim succeeds == is_synced_throughout(declared.columns)
+
+  stale = declared.columns.filter(column => column.copy_of is not none and not column.is_synced)
+  for column in declared.columns {
+    if column.is_synced
+        and stale.first_where(other => column.copy_of == other.name) is some(source) {
+      message = "{column.name} can't be synced, since {source.name} isn't"
+      fail InputError { at: declared.at, message }
+    }
+  }
 }
 
 fn deploy_all(edit start: Database, names: [Text], declared: Versions) {

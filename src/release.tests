@@ -41,3 +41,10 @@ test "a starting trigger that would be refused as a step is an error at its line
   expect error_in("{start}\ntrigger t.d from a") == "in:2: there's no column t.d"
   expect error_in("{start}\ntrigger t.c from a") == "in:2: t.c isn't declared as a copy of a"
 }
+
+test "each link of a chain of synced copies has to be synced, whatever else is declared" {
+  chain = "a; b copy of a required filled; c copy of b; d copy of c synced; e copy of d synced"
+  expect error_in("trigger t.c from a\ntable t \{ {chain} }")
+    == "in:2: d can't be synced, since c isn't"
+  expect error_in(`table t { a; c copy of b synced; b copy of a }`) == "in:1: there's no column t.b"
+}

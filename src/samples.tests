@@ -215,16 +215,19 @@ fn Dice.starting_columns(edit self) -> List<StartingColumn> {
   var columns = List<StartingColumn>()
   (counts, copy_percent) = if @has_triggers { ([2, 3, 3, 3], 90) } else { ([1, 2, 2, 3], 60) }
   for at, name in ["a", "b", "c"].first_items(counts[@below(4)]) {
-    copy_of: Text? = if at > 0 and @chance(copy_percent) {
-      columns[@below(at)].column.name
+    source: StartingColumn? = if at > 0 and @chance(copy_percent) {
+      columns[@below(at)]
     } else {
       none
     }
 
+    copy_of = source?.column.name
     columns.push(StartingColumn {
       column: NewColumn { name, copy_of, is_required: @chance(35), has_default: @chance(25) },
       is_filled: @chance(50),
-      is_synced: copy_of is not none and @chance(75),
+      is_synced: source is some(named)
+        and @chance(75)
+        and (named.is_synced or named.column.copy_of is none),
     })
   }
 
