@@ -204,7 +204,7 @@ test "where both copies are stale, neither can be dropped, but their table can" 
   expected = """
     step  live  rollback  action
        0  v1              start
-       1  none  yes       retire v1
+       1  none  yes       retire v1  <- UNSAFE
        2  none  no        drop column t.other
        3  none  no        drop column t.a  <- REFUSED
        4  none  no        drop column t.b  <- REFUSED
@@ -213,9 +213,10 @@ test "where both copies are stale, neither can be dropped, but their table can" 
     Last step that still permits rollback: 1 (retire v1)
     No rollback after step 2: step 2 drops data, and has no undo block
 
+    plan.roll:4: step 1: no version is live from here to the end of the plan
     plan.roll:6: step 3: can't drop column t.a: t.a has data that its copies lack
     plan.roll:7: step 4: can't drop column t.b: t.b has data that its copies lack
-    UNSAFE: 2 problems.
+    UNSAFE: 3 problems.
     """
   check_report(plan, expected, exit_code: 1)
 }
@@ -236,15 +237,16 @@ test "a column can be dropped if it has a current copy, or no copy" with scenari
        0  v1              start
        1  v1    no        drop column t.a
        2  v1    no        drop column t.c
-       3  none  no        retire v1
+       3  none  no        retire v1  <- UNSAFE
        4  none  no        drop column t.b
 
     Last step that still permits rollback: none
     No rollback after step 1: step 1 drops data, and has no undo block
 
-    SAFE: every query of every live version is valid at every step.
+    plan.roll:6: step 3: no version is live from here to the end of the plan
+    UNSAFE: 1 problem.
     """
-  check_report(plan, expected, exit_code: 0)
+  check_report(plan, expected, exit_code: 1)
 }
 
 test "a mistake in an undo block is a problem, even once rollback is lost" with scenarios {
@@ -975,4 +977,70 @@ test "a copy can be synced with the original, or with a copy that's synced" with
     SAFE: every query of every live version is valid at every step.
     """
   check_report(plan, expected, exit_code: 0)
+}
+
+test "a plan that forgets its deploy is unsafe" with scenarios {
+  plan = """
+    table users \{ id required default; name required }
+    version v1 \{ sign_up: insert into users (name) }
+    version v2 \{ sign_up: insert into users (name) }
+    plan from v1 \{
+      add column users.country
+      backfill users.country
+      retire v1
+      backfill users.country
+      require users.country
+    }
+    """
+  expected = """
+    step  live  rollback  action
+       0  v1              start
+       1  v1    yes       add column users.country
+                            users.country may have nulls (not backfilled yet)
+       2  v1    yes       backfill users.country
+                            users.country may have nulls (v1/sign_up doesn't keep it filled)
+       3  none  yes       retire v1  <- UNSAFE
+       4  none  yes       backfill users.country
+                            users.country is complete
+       5  none  yes       require users.country
+
+    Last step that still permits rollback: 5 (require users.country)
+
+    plan.roll:7: step 3: no version is live from here to the end of the plan
+    UNSAFE: 1 problem.
+    """
+  check_report(plan, expected, exit_code: 1)
+}
+
+test "the last retire is blamed for that, after its undo block's mistake" with scenarios {
+  plan = """
+    table t \{ a required }
+    version v1 \{ get: select a from t }
+    version v2 extends v1 \{ }
+    plan from v1 \{
+      retire v1
+      deploy v2
+      retire v2 undo \{ deploy v22 }
+      deploy v3
+    }
+    """
+  expected = """
+    After step 2 (deploy v2), live: v2
+      t.a is complete, required
+
+    Rollback is possible.
+      undo step 2: retire v2
+      undo step 1: deploy v1
+
+    plan.roll:7: step 3: in its undo block, can't deploy v22: there's no version v22
+    plan.roll:7: step 3: no version is live from here to the end of the plan
+    plan.roll:8: step 4: can't deploy v3: there's no version v3
+    UNSAFE: 3 problems.
+    """
+  check_report(plan, expected, exit_code: 1, options: "--step 2")
+}
+
+test "a plan can shut down for good by deploying a version with no queries" with scenarios {
+  plan = `version off {}; plan from v1 { retire v1; drop table users; deploy off }`
+  with_tool(() => { expect run_command("app.roll -", input: plan).exit_code == 0 })
 }
