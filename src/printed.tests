@@ -99,6 +99,8 @@ fn check_summary(outcomes: [Outcome], lines: [Text]) {
   )
 }
 
+const none_live = "no version is live from here to the end of the plan"
+
 fn check_verdict(sample: Sample, lines: [Text]) {
   if sample.outcomes.all(outcome => outcome.is_safe()) {
     expect lines == ["SAFE: every query of every live version is valid at every step."]
@@ -119,6 +121,8 @@ fn check_verdict(sample: Sample, lines: [Text]) {
     if message.strip_prefix("in its undo block, can't ") is some(action) {
       expect source.starts_with(sample.outcomes[steps_in(steps)[0]].action)
       expect source.cut_text(" undo ").1 is some(block) and block.contains(action)
+    } else if message == none_live {
+      expect source.starts_with(sample.outcomes[steps_in(steps)[0]].action)
     } else {
       query = message.cut(' ').0.cut('/').1
       expect source.starts_with(query else message.trim_prefix("can't "))
@@ -131,6 +135,7 @@ fn check_verdict(sample: Sample, lines: [Text]) {
       expected.add((number, "in its undo block, can't {action}"))
     }
 
+    if outcome.is_last_retire { expected.add((number, none_live)) }
     for fault in outcome.faults() { expected.add((number, fault)) }
   }
 

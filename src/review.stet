@@ -38,6 +38,9 @@ pub fn Review.of(planned: Release) -> Review {
     }
   }
 
+  // A safe plan doesn't leave the site down.
+  claim if result.is_safe() { not result.stages[planned.steps.size].state.live.is_empty() }
+
   reached = walk(planned.start, planned.steps.map(step => step.action), planned.versions)
   var obstacles = List<Obstacle?>(), undo_mistakes = Map<Int, UndoMistake>()
   for number in 1..reached.size {

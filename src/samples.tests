@@ -266,6 +266,7 @@ pub data Outcome {
   action: Text,
   is_refused: Bool = false,
   undo_mistake: Text? = none,
+  is_last_retire: Bool = false,  // No version is ever live again.
   faults_during: Set<Text> = Set(),
   world: World,
   moves_back: List<(Int, Text)> = [],
@@ -275,7 +276,7 @@ pub data Outcome {
 pub fn Outcome.faults(self) -> Set<Text> { @faults_during.union(@world.faults()) }
 
 pub fn Outcome.is_safe(self) -> Bool {
-  not @is_refused and @undo_mistake is none and @faults().is_empty()
+  not @is_refused and @undo_mistake is none and not @is_last_retire and @faults().is_empty()
 }
 
 // Each query and each step has a line of the text to itself. Outcome 0 is the start.
@@ -355,6 +356,12 @@ fn Dice.steps(edit self, start: World, is_careful: Bool) -> (Text, List<Outcome>
     outcomes.push(outcome)
   }
 
+  for number, outcome in copy outcomes {
+    outcomes[number].is_last_retire = outcome.action.starts_with("retire")
+      and not outcome.is_refused
+      and outcomes[number..].all(later => later.world.live_versions().is_empty())
+  }
+
   (text, outcomes)
 }
 
@@ -392,6 +399,7 @@ test "the releases have a fair share of each verdict" {
   expect 800 <= steps.count(step => step.permits_rollback) <= 3200
   expect steps.count(step => step.is_refused) >= 400
   expect steps.count(step => step.undo_mistake is not none) >= 100
+  expect steps.count(step => step.is_last_retire) >= 30
   expect steps.count(step => step.world.column_states().any(column => column.is_stale)) >= 400
 }
 
