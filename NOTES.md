@@ -28,6 +28,7 @@
 13. Putting a line break before a column's attribute never changes a verdict unnoticed: the input is
     refused.
 14. No plan is called safe if it has a synced copy of a copy that isn't synced.
+15. No plan is called safe if it ends with no version live.
 
 These hold with triggers as without, in plans and in rollbacks.
 
@@ -71,7 +72,8 @@ These hold with triggers as without, in plans and in rollbacks.
   `set name, full_name?` leaves full_name stale.
 - Copies that both have a default are taken to have the same one. If an insert names no copy, the
   oldest copy's value is the right one.
-- Having no live version is allowed, as in a maintenance window.
+- Ending with no version live is one problem, at its `retire`'s file and line, and is listed after any
+  mistake in that step's `undo` block. Only that row is marked for it, and it costs no rollback.
 - In an `undo` block, a backfill of a stale column that names no source counts as stopped by the data.
   A refusal to add a column as required is a mistake, since no state of the data would avoid it.
 - A mistake in an `undo` block has its step's file and line, and is listed before any query's problem

@@ -96,8 +96,11 @@ fn row(live_width: Int, number: Str, live: Str, permits_rollback: Str, text: Str
 
 fn mark(reviewed: Review, number: Int) -> Text {
   stage = reviewed.stages[number]
-  if stage.is_safe() and not reviewed.undo_mistakes.has(number) { return "" }
-  if stage.refusal is none { "  <- UNSAFE" } else { "  <- REFUSED" }
+  if stage.refusal is not none { return "  <- REFUSED" }
+  is_safe = stage.is_safe()
+    and not reviewed.undo_mistakes.has(number)
+    and reviewed.shutdown_step() != number
+  if is_safe { "" } else { "  <- UNSAFE" }
 }
 
 fn live_versions(state: Database) -> Text {
@@ -177,6 +180,10 @@ fn problems(planned: Release, reviewed: Review) -> Map<Problem, List<Int>> {
     if reviewed.undo_mistakes.get(number) is some(mistake) {
       problem = Problem { at: planned.steps[number - 1].at, message: wording.undo_mistake(mistake) }
       found.get_or_insert(problem, []).push(number)
+    }
+
+    if reviewed.shutdown_step() == number {
+      found[Problem { at: planned.steps[number - 1].at, message: wording.shutdown }] = [number]
     }
 
     for fault in stage.faults {

@@ -56,9 +56,23 @@ pub fn Review.of(planned: Release) -> Review {
 pub fn Review.is_safe(self) -> Bool {
   claim result
     == (@undo_mistakes.is_empty()
+      and (if @stages.last() is some(end) { not end.state.live.is_empty() })
       and every stage in @stages { stage.refusal is none and stage.is_healthy() })
 
-  @undo_mistakes.is_empty() and @stages.all(stage => stage.is_safe())
+  @undo_mistakes.is_empty() and @shutdown_step() is none and @stages.all(stage => stage.is_safe())
+}
+
+// Returns the step from which no version is live to the end of the plan, if there is one.
+pub fn Review.shutdown_step(self) -> Int? {
+  claim (result is not none) == (@stages.last() is some(end) and end.state.live.is_empty())
+  claim if result is some(number) {
+    0 <= number < @stages.size
+      and (number == 0 or not @stages[number - 1].state.live.is_empty())
+      and every later in number..@stages.size { @stages[later].state.live.is_empty() }
+  }
+
+  last_live = @stages.find_last_where(stage => not stage.state.live.is_empty()) else -1
+  if last_live + 1 < @stages.size { last_live + 1 } else { none }
 }
 
 // Returns 0 if not even the first step permits rollback. An undo block can reopen the way back at a

@@ -35,6 +35,8 @@ pub fn undo_mistake(found: UndoMistake) -> Text {
   "in its undo block, {refused(found.action, found.reason)}"
 }
 
+pub const shutdown = "no version is live from here to the end of the plan"
+
 pub fn refused(action: Action, reason: database.Refusal) -> Text {
   "can't {action}: {refusal(reason)}"
 }
