@@ -1,0 +1,32 @@
+#!/bin/sh
+# Checks that a table of 1,000 columns takes seconds, and not minutes.
+set -eu
+
+# Usage: check NAME STEPS CODE
+# The awk CODE prints the table t and the version v1, and each step adds a column to t.
+check() {
+  awk -v steps="$2" "BEGIN { $3 }"'
+    BEGIN { print "plan from v1 {"; for (s = 0; s < steps; s++) print "add column t.n" s; print "}" }
+  ' > "$1"
+
+  awk -v steps="$2" 'BEGIN {
+    print "step  live  rollback  action\n   0  v1              start"
+    for (s = 0; s < steps; s++) {
+      printf "%4d  v1    yes       add column t.n%d\n", s + 1, s
+      print "                        t.n" s " may have nulls (not backfilled yet)"
+    }
+
+    print "\nLast step that still permits rollback: " steps " (add column t.n" steps - 1 ")"
+    print "\nSAFE: every query of every live version is valid at every step."
+  }' > expected
+
+  timeout 60 "$PROGRAM" "$1" > out || { echo "$1: exit code $? (124 is a timeout)"; exit 1; }
+  diff expected out
+}
+
+updates='
+  print "table t {"; for (c = 0; c < 1000; c++) print "c" c
+  print "}\nversion v1 {"; for (q = 0; q < 100; q++) print "q" q ": update t set c" q
+  print "}"'
+check short_plan 20 "$updates"
+check updates 60 "$updates"
