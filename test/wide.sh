@@ -1,5 +1,5 @@
 #!/bin/sh
-# Checks that a table of 1,000 columns takes seconds, and not minutes.
+# Checks that a table of 1,000 columns takes seconds, and not minutes, whatever its columns and queries.
 set -eu
 
 # Usage: check NAME STEPS CODE
@@ -20,9 +20,11 @@ check() {
     print "\nSAFE: every query of every live version is valid at every step."
   }' > expected
 
-  timeout 60 "$PROGRAM" "$1" > out || { echo "$1: exit code $? (124 is a timeout)"; exit 1; }
-  diff expected out
+  timeout 60 "$PROGRAM" "$1" > out || { echo "$1: exit code $? (124 is a timeout)"; failed=1; }
+  cmp expected out || failed=1
 }
+
+failed=0
 
 updates='
   print "table t {"; for (c = 0; c < 1000; c++) print "c" c
@@ -30,3 +32,32 @@ updates='
   print "}"'
 check short_plan 20 "$updates"
 check updates 60 "$updates"
+
+check long_queries 60 '
+  print "table t {"; for (c = 0; c < 1000; c++) { print "c" c " required"; all = all (c ? ", " : "") "c" c }
+  print "}\nversion v1 {"
+  for (q = 0; q < 8; q++) {
+    print "add" q ": insert into t (" all ")\nset" q ": update t set " all
+    print "get" q ": select " all " from t"
+  }
+
+  print "}"'
+
+check short_inserts 60 '
+  print "table t {"; for (c = 0; c < 1000; c++) print "c" c (c % 2 ? " default" : "")
+  print "}\nversion v1 {"; for (q = 0; q < 25; q++) print "q" q ": insert into t (c" q ")"
+  print "}"'
+
+check copies 60 '
+  print "table t {"; for (c = 0; c < 500; c++) print "c" c "\nd" c " copy of c" c " synced"
+  print "}\nversion v1 {"; for (q = 0; q < 100; q++) print "set" q ": update t set c" q "?, d" q "?"
+  for (q = 0; q < 10; q++) print "add" q ": insert into t (c" q ", d" q ")"
+  print "get: select d0?, d499? from t\n}"'
+
+check triggers 60 '
+  print "table t {"; for (c = 0; c < 500; c++) print "c" c "\nd" c " copy of c" c " synced"
+  print "}"; for (c = 0; c < 500; c++) print "trigger t.d" c " from c" c
+  print "version v1 {"; for (q = 0; q < 100; q++) print "set" q ": update t set c" q
+  print "add: insert into t (c0)\nget: select d0?, d499? from t\n}"'
+
+exit $failed
