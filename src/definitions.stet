@@ -4,13 +4,9 @@ import ./syntax { Action, Alteration, Query }
 import ./tables { Column, Table }
 import ./versions { Versions }
 
-pub spec fn sets(query: Query, name: Text) -> Bool {
-  any write in query.writes { write.column == name }
-}
+pub spec fn sets(query: Query, name: Text) -> Bool { query.writes.has(name) }
 
-pub spec fn sets_null(query: Query, name: Text) -> Bool {
-  any write in query.writes { write.column == name and write.may_be_null }
-}
+pub spec fn sets_null(query: Query, name: Text) -> Bool { query.writes.get(name) == true }
 
 pub spec fn sets_a_copy(query: Query, column: Column, columns: Map<Text, Column>) -> Bool {
   any name, other in columns { other.origin == column.origin and sets(query, name) }
@@ -137,7 +133,7 @@ pub spec fn meets_requirements(query: Query, target: Table) -> Bool {
 
 pub spec fn names_exist(query: Query, schema: Map<Text, Table>) -> Bool {
   schema.get(query.table_name) is some(target)
-    and (every write in query.writes { target.columns.has(write.column) })
+    and (every name, _ in query.writes { target.columns.has(name) })
     and every read in query.reads {
       schema.get(read.name.table_name) is some(source) and source.columns.has(read.name.column)
     }

@@ -23,9 +23,9 @@ fn rejections(query: Query, schema: Map<Text, Table>) -> List<Fault> {
   table_name = query.table_name
   target = schema.get(table_name) else return [:no_table(table_name)]
   unreadable = query.reads.filter(read => not has_column(schema, read.name))
-  unwritable = query.writes.filter(write => not target.columns.has(write.column))
+  unwritable = query.writes.filter((column, _) => not target.columns.has(column))
   unreadable.map(read => Fault.no_column(read.name))
-    + unwritable.map(write => Fault.no_column(ColumnName { table_name, column: write.column }))
+    + unwritable.map((column, _) => Fault.no_column(ColumnName { table_name, column }))
     + unmet_requirements(query, target)
 }
 
@@ -35,7 +35,7 @@ pub fn may_go_through(query: Query, schema: Map<Text, Table>) -> Bool {
 
   target = schema.get(query.table_name) else return false
   query.reads.all(read => has_column(schema, read.name))
-    and query.writes.all(write => target.columns.has(write.column))
+    and query.writes.all((column, _) => target.columns.has(column))
     and target.columns.all(
       (name, column) => not (column.is_required and target.is_omitted(query, name))
     )

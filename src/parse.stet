@@ -2,7 +2,7 @@
 import ./reader { Reader }
 import ./syntax {
   Action, Alteration, ColumnDeclaration, ColumnName, Location, Plan, Query, Read, Step,
-  TableDeclaration, TriggerDeclaration, VersionDeclaration, VersionEntry, Write,
+  TableDeclaration, TriggerDeclaration, VersionDeclaration, VersionEntry,
 }
 
 pub type Declaration =
@@ -108,7 +108,7 @@ fn parse_query(edit reader: Reader, name: Str, at: Location) -> Query {
     reader.demand("into")
     table_name = reader.name("table")
     reader.demand("(")
-    var writes = List<Write>()
+    var writes = Map<Text, Bool>()
     if not reader.eat(")") {
       writes = parse_writes(edit reader)
       reader.demand(")")
@@ -171,19 +171,20 @@ fn parse_where(edit reader: Reader) -> List<Mention> {
   if reader.eat("where") { reader.list(parse_mention) } else { [] }
 }
 
-fn parse_writes(edit reader: Reader) -> List<Write> {
-  writes = reader.list(parse_write)
-  var seen = Set<Text>()
-  for write in writes {
-    if not seen.add(write.column) { fail reader.error("{write.column} is written twice") }
+fn parse_writes(edit reader: Reader) -> Map<Text, Bool> {
+  var writes = Map<Text, Bool>()
+  for (column, may_be_null) in reader.list(parse_write) {
+    if writes.put(column, may_be_null) is not none {
+      fail reader.error("{column} is written twice")
+    }
   }
 
   writes
 }
 
-fn parse_write(edit reader: Reader) -> Write {
+fn parse_write(edit reader: Reader) -> (Text, Bool) {
   column = reader.name("column")
-  Write { column, may_be_null: reader.eat("?") }
+  (column, reader.eat("?"))
 }
 
 fn parse_plan(edit reader: Reader) -> Plan {

@@ -62,7 +62,7 @@ test "a select reads what it selects and what it filters by, in any table" {
 }
 
 test "inserts, updates and deletes" {
-  writes = [Write { column: "a", may_be_null: false }, Write { column: "b", may_be_null: true }]
+  writes = Map<Text, Bool>.of_pairs([("a", false), ("b", true)])
   insert = query_of("insert into t (a, b?)")
   expect insert.verb == :insert and insert.writes == writes
   expect query_of("insert into t ()").writes.is_empty()
@@ -214,8 +214,9 @@ const keywords: List<Text> = `
 test "any keyword can name a table or a column, wherever a query or a step has one" {
   t = each(keywords)
   for c in keywords {
-    (read, write) = (read_of(t, c), Write { column: c, may_be_null: false })
-    queries: List<(Text, List<Read>, List<Write>)> = [
+    read = read_of(t, c)
+    write = (c, false)
+    queries: List<(Text, List<Read>, List<(Text, Bool)>)> = [
       ("select from {t}", [], []),
       ("select from {t} where {c}", [read], []),
       ("select {c} from {t}", [read], []),
@@ -229,7 +230,8 @@ test "any keyword can name a table or a column, wherever a query or a step has o
     ]
     for (text, reads, writes) in queries {
       query = query_of(text)
-      expect (text, query.table_name, query.reads, query.writes) == (text, t, reads, writes)
+      expect (text, query.table_name, query.reads, query.writes.into_list())
+        == (text, t, reads, writes)
     }
 
     steps = [

@@ -52,7 +52,6 @@ pub type Verb = select | insert | update | delete
 
 // Unless a read accepts null, the code behind it counts on a value in every row.
 pub data Read { name: ColumnName, accepts_null: Bool }
-pub data Write { column: Text, may_be_null: Bool }
 
 // A query may read any table, and writes only the one that it names.
 pub data Query {
@@ -60,15 +59,13 @@ pub data Query {
   verb: Verb,
   table_name: Text,
   reads: List<Read> = [],
-  writes: List<Write> = [],
+  writes: Map<Text, Bool> = Map(),  // For each column that it names, whether that may get null.
   at: Location,
 }
 
-pub fn Query.writes_to(self, column: Str) -> Bool { @writes.any(write => write.column == column) }
+pub fn Query.writes_to(self, column: Str) -> Bool { @writes.has(column) }
 
-pub fn Query.may_write_null_to(self, column: Str) -> Bool {
-  @writes.any(write => write.may_be_null and write.column == column)
-}
+pub fn Query.may_write_null_to(self, column: Str) -> Bool { @writes.get(column) is some(true) }
 
 // A version has its base's queries, except those that it removes or declares again.
 pub data VersionDeclaration { name: Text, base: Text?, entries: List<VersionEntry>, at: Location }

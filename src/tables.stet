@@ -219,7 +219,7 @@ pub fn Table.expose_to(edit self, version: Str, query: Query) {
   // Nor does one count as current if the query writes its data, and that doesn't get to it.
   claim every name, column in @columns {
     if sets_a_copy(query, column, @columns) and not @stale.has(name) {
-      sets(query, name) or any write in query.writes { reaches(self, write.column, name) }
+      sets(query, name) or any written, _ in query.writes { reaches(self, written, name) }
     }
   }
 
