@@ -3,7 +3,7 @@ part proofs/tables
 
 import ./definitions {
   accounts_for, fills_too, fires, is_oldest, leaves_null, leaves_stale, omits, overwrites, reaches,
-  remembers, sets, sets_a_copy, strands_data, supplier, trail, trail_within,
+  remembers, sets, sets_a_copy, sets_null, strands_data, supplier, trail, trail_within,
 }
 import ./effects {
   are_copies, can_alter, can_alter_but_for_data, can_declare, is_altered, is_created, is_found,
@@ -239,15 +239,46 @@ pub fn Table.expose_to(edit self, version: Str, query: Query) {
   }
 
   proof disagreement_is_stale(query, self)
+  footprint = @footprint(query)
   for name, column in @columns {
+    // Only an insert can spoil data that it names no copy of.
+    if query.verb != :insert and not footprint.written.has(column.origin) { continue }
+
     if not column.is_required and @may_leave_null(query, name) and not @nulls.has(name) {
       @nulls[name] = :writer(version, query.name)
     }
 
-    if @may_leave_stale(query, name, column) and not @stale.has(name) {
+    if @may_leave_stale(query, name, column, footprint) and not @stale.has(name) {
       @stale[name] = :writer(version, query.name)
     }
   }
+}
+
+// What a query does to each group of copies, by their origin. It's worked out once for the query,
+// so that the columns of a wide table don't each search the others for their copies.
+type Footprint {
+  written: Set<Int>,       // The query names one of the copies.
+  given_values: Set<Int>,  // It names one without `?`.
+  defaulted: Set<Int>,     // It's an insert, and the oldest copy has a default.
+}
+
+fn Table.footprint(self, query: Query) -> Footprint {
+  claim is_footprint(result, query, @columns)
+
+  var written = Set<Int>(), given_values = Set<Int>(), defaulted = Set<Int>()
+  for name, may_be_null in query.writes {
+    column = @columns.get(name) else continue
+    written.add(column.origin)
+    if not may_be_null { given_values.add(column.origin) }
+  }
+
+  if query.verb == :insert {
+    for _, column in @columns {
+      if column.has_default and @is_oldest(column) { defaulted.add(column.origin) }
+    }
+  }
+
+  Footprint { written, given_values, defaulted }
 }
 
 pub fn Table.may_leave_null(self, query: Query, name: Text) -> Bool {
@@ -270,8 +301,14 @@ fn Table.gets_nothing(self, query: Query, name: Str) -> Bool {
   query.verb == :insert and not query.writes_to(name) and not @columns[name].has_default
 }
 
-fn Table.may_leave_stale(self, query: Query, name: Text, column: Column) -> Bool {
-  proved require @columns.has(name)
+fn Table.may_leave_stale(
+  self,
+  query: Query,
+  name: Text,
+  column: Column,
+  footprint: Footprint,
+) -> Bool {
+  proved require @columns.get(name) == column, is_footprint(footprint, query, @columns)
   claim result == leaves_stale(query, name, column, self)
 
   // The database rejects a call that would give a required column null.
@@ -279,22 +316,13 @@ fn Table.may_leave_stale(self, query: Query, name: Text, column: Column) -> Bool
   if query.writes_to(source) {
     return not column.is_required
       and query.may_write_null_to(source)
-      and @columns.any(
-        (other_name, other) => other.origin == column.origin
-          and query.writes_to(other_name)
-          and not query.may_write_null_to(other_name)
-      )
+      and footprint.given_values.has(column.origin)
   }
 
-  if @is_a_copy_written(query, column) { return true }
+  if footprint.written.has(column.origin) { return true }
 
   // Where an insert names no copy, the right value is what the oldest one gets.
-  query.verb == :insert
-    and @columns.any(
-      (_, other) => other.origin == column.origin
-        and other.has_default != @columns[source].has_default
-        and @is_oldest(other)
-    )
+  query.verb == :insert and footprint.defaulted.has(column.origin) != @columns[source].has_default
 }
 
 fn Table.is_a_copy_written(self, query: Query, column: Column) -> Bool {
@@ -354,7 +382,8 @@ fn Table.reached_from(self, source: Str) -> List<Text> {
 }
 
 fn Table.is_oldest(self, column: Column) -> Bool {
-  @columns.all((_, other) => other.origin != column.origin or other.id >= column.id)
+  column.id == column.origin
+    or @columns.all((_, other) => other.origin != column.origin or other.id >= column.id)
 }
 
 // Returns the other columns that hold the same data as this one.

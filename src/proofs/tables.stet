@@ -1,6 +1,23 @@
 // Lemmas for the claims in tables.stet.
 part of tables
 
+spec fn is_footprint(found: Footprint, query: Query, columns: Map<Text, Column>) -> Bool {
+  every origin: Int {
+    written = any name, column in columns { column.origin == origin and sets(query, name) }
+    given_values = any name, column in columns {
+      column.origin == origin and sets(query, name) and not sets_null(query, name)
+    }
+
+    defaulted = query.verb == :insert and any _, column in columns {
+      column.origin == origin and column.has_default and is_oldest(column, columns)
+    }
+
+    found.written.has(origin) == written
+      and found.given_values.has(origin) == given_values
+      and found.defaulted.has(origin) == defaulted
+  }
+}
+
 // Of two copies that a query treats differently as to nulls, it leaves at least one stale.
 proof fn disagreement_is_stale(query: Query, owner: Table) {
   claim every name, column in owner.columns {
