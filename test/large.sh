@@ -1,32 +1,15 @@
 #!/bin/sh
-# Checks a release far larger than a small team's: 200 tables of 30 columns, 2,000 queries in each
-# version, and 62 steps that move a column in 20 of the tables.
+# Checks the release that large.awk prints, and a first draft of it that has no `required`.
 set -eu
 
-awk 'BEGIN {
-  for (c = 0; c < 30; c++) {
-    declared = declared "c" c " required; "
-    columns = columns (c ? ", " : "") "c" c
-  }
-
-  for (t = 0; t < 200; t++) print "table t" t " { " declared "}"
-
-  print "version v1 {"
-  for (t = 0; t < 200; t++) {
-    print "add" t ": insert into t" t " (" columns ")"
-    for (q = 1; q <= 6; q++) print "get" t "_" q ": select " columns " from t" t " where c" q
-    for (q = 1; q <= 3; q++) print "set" t "_" q ": update t" t " set c" q " where c0"
-  }
-
-  print "}\nversion v2 extends v1 {"
-  for (t = 0; t < 20; t++) print "add" t ": insert into t" t " (" columns ", moved)"
-
-  print "}\nplan from v1 {"
-  for (t = 0; t < 20; t++) print "add column t" t ".moved copy of c0"
-  print "deploy v2\nretire v1"
-  for (t = 0; t < 20; t++) print "backfill t" t ".moved from c0\nrequire t" t ".moved"
-  print "}"
-}' > large
+awk -f "$(dirname "$0")/large.awk" > large
 
 "$PROGRAM" large > out
 grep -qxF 'Last step that still permits rollback: 62 (require t19.moved)' out
+
+sed 's/ required//g' large > draft
+code=0
+"$PROGRAM" draft > out || code=$?
+[ "$code" = 1 ]
+[ "$(tail -n 1 out)" = 'UNSAFE: 73,220 problems.' ]
+[ "$(cksum < out)" = '3958637060 7669868' ]
