@@ -1,6 +1,6 @@
 #!/bin/sh
-# Checks that a large release with many problems takes under 300 MB. Memory depends on the machine, so
-# the gate doesn't run this. Run it by hand, after `stet build`. It needs GNU time.
+# Checks that a large release with many problems takes under 300 MB, whatever their kind. Memory depends
+# on the machine, so the gate doesn't run this. Run it by hand, after `stet build`. It needs GNU time.
 set -eu
 
 top=$(cd "$(dirname "$0")/.." && pwd)
@@ -23,4 +23,8 @@ check() {
 }
 
 check 'no column is required' 's/ required//g'
+check 'the same, with --step' 's/ required//g' --step 62
+check 'the columns are misnamed' '/^table/s/c\([0-9]\)/old\1/g'
+check 'the copies are stale' '/^table/s/\(c[1-9][0-9]*\) required/\1 copy of c0/g'
+check 'the writes may be null' '/insert into/s/\([,)]\)/?\1/g'
 exit $failed
