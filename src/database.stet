@@ -195,14 +195,16 @@ pub spec fn Database.is_described_by(self, faults: [QueryFault], running: Versio
     every query in version.queries {
       is_valid(query, @schema) or any found in faults { is_about(found, name, query) }
     }
-  })
-    and every found in faults {
-      any name, version in running {
-        any query in version.queries {
-          is_about(found, name, query) and not is_valid(query, @schema)
-        }
-      }
+  }) and every found in faults { @is_at_fault(found, running) }
+}
+
+// The fault names a query of these versions that isn't valid.
+pub spec fn Database.is_at_fault(self, found: QueryFault, running: Versions) -> Bool {
+  any name, version in running {
+    any query in version.queries {
+      is_about(found, name, query) and not is_valid(query, @schema)
     }
+  }
 }
 
 pub spec fn is_about(found: QueryFault, version: Text, query: Query) -> Bool {
@@ -216,6 +218,21 @@ pub fn Database.faults_among(self, running: Versions) -> List<QueryFault> {
   var found = List<QueryFault>()
   for name, version in running { found += faults_in(name, version.queries, @schema) }
   found
+}
+
+pub fn Database.first_fault_among(self, running: Versions) -> QueryFault? {
+  claim (result is none) == @serves(running)
+  claim if result is some(found) { @is_at_fault(found, running) }
+
+  for name, version in running {
+    for query in version.queries {
+      if faults_of(query, @schema).first() is some(fault) {
+        return QueryFault { version: name, query: query.name, at: query.at, fault }
+      }
+    }
+  }
+
+  none
 }
 
 fn faults_in(

@@ -186,7 +186,7 @@ fn problems(planned: Release, reviewed: Review) -> Map<Problem, List<Int>> {
       found[Problem { at: planned.steps[number - 1].at, message: wording.shutdown }] = [number]
     }
 
-    for fault in stage.faults {
+    for fault in stage.faults() {
       edit numbers =
         found.get_or_insert(Problem { at: fault.at, message: wording.query_fault(fault) }, [])
       if numbers.last() != number { numbers.push(number) }

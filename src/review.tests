@@ -23,7 +23,7 @@ fn Review.findings(self, number: Int) -> Findings {
   Findings {
     is_refused: stage.refusal is not none,
     undo_mistake: @undo_mistakes.get(number).map(found => "{found.action}"),
-    bad_queries: Set.of(stage.faults.map(found => "{found.version}/{found.query}")),
+    bad_queries: Set.of(stage.faults().map(found => "{found.version}/{found.query}")),
     nulls,
     stale,
     permits_rollback: number == 0 or @obstacles[number - 1] is none,
@@ -51,6 +51,7 @@ fn compare_with_model(take dice: Dice) {
     for number, outcome in sample.outcomes {
       expect (number, reviewed.findings(number), sample.text)
         == (number, findings_of(outcome), sample.text)
+      expect reviewed.stages[number].first_fault == reviewed.stages[number].faults().first()
     }
   }
 }

@@ -124,7 +124,7 @@ fn obstacle_on(way: [Stage], moves: [Move]) -> Obstacle? {
 
   for at in 1..way.size {
     if way[at].refusal is some(reason) { return :refused(moves[at - 1], reason) }
-    if way[at].faults.first() is some(fault) { return :breaks(moves[at - 1], fault) }
+    if way[at].first_fault is some(fault) { return :breaks(moves[at - 1], fault) }
   }
 
   none
@@ -133,7 +133,7 @@ fn obstacle_on(way: [Stage], moves: [Move]) -> Obstacle? {
 // A plan's own undo blocks needn't lead back to the start, so this checks that they did. They may
 // leave new tables and columns in place.
 fn obstacle_at_end(end: Stage, start: Database) -> Obstacle? {
-  if end.faults.first() is some(fault) { return :breaks(none, fault) }
+  if end.first_fault is some(fault) { return :breaks(none, fault) }
   live = end.state.live
   if live.any((name, _) => not start.live.has(name))
       or start.live.any((name, _) => not live.has(name)) {

@@ -10,17 +10,26 @@ pub type Stage {
   // the state has.
   pub readonly running: Versions,
   pub readonly refusal: Refusal?,  // Why the action that leads here changed nothing.
-  pub readonly faults: List<QueryFault>,
+  // Many stages are held at once, and a draft can have thousands of faults in each. So the rest are
+  // found only when they're asked for.
+  pub readonly first_fault: QueryFault?,
 }
   claim every name, _ in @state.live { identical(@running.get(name), @state.live.get(name)) }
-  claim @faults.is_empty() == @state.serves(@running)
-  claim @state.is_described_by(@faults, @running)
+  claim (@first_fault is none) == @state.serves(@running)
+  claim if @first_fault is some(found) { @state.is_at_fault(found, @running) }
 
 fn Stage.of(take state: Database, take running: Versions, refusal: Refusal?) -> Stage {
   proved require every name, _ in state.live { identical(running.get(name), state.live.get(name)) }
 
-  faults = state.faults_among(running)
-  Stage { state, running, refusal, faults }
+  first_fault = state.first_fault_among(running)
+  Stage { state, running, refusal, first_fault }
+}
+
+pub fn Stage.faults(self) -> List<QueryFault> {
+  claim result.is_empty() == @is_healthy()
+  claim @state.is_described_by(result, @running)
+
+  if @first_fault is none { [] } else { @state.faults_among(@running) }
 }
 
 // Every query of every version that may be live is valid.
@@ -29,7 +38,7 @@ pub spec fn Stage.is_healthy(self) -> Bool { @state.serves(@running) }
 pub fn Stage.is_safe(self) -> Bool {
   claim result == (@refusal is none and @is_healthy())
 
-  @refusal is none and @faults.is_empty()
+  @refusal is none and @first_fault is none
 }
 
 pub fn Stage.after(self, action: Action, declared: Versions) -> Stage {
