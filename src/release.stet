@@ -103,7 +103,7 @@ pub fn assemble(declarations: [Declaration]) -> Release {
       if done is :plan(plan) { plans.has(plan) }
     }
 
-    invariant declared_versions == versions_in(declarations[..at])
+    invariant identical(declared_versions[..], versions_in(declarations[..at]))
     invariant triggers == triggers_in(declarations[..at]) and has_triggers(start.schema, [])
 
     match declaration {

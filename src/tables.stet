@@ -267,6 +267,21 @@ fn Table.footprint(self, query: Query) -> Footprint {
 
   var written = Set<Int>(), given_values = Set<Int>(), defaulted = Set<Int>()
   for name, may_be_null in query.writes {
+    invariant every origin: Int {
+      written.has(origin) == any done, column in @columns {
+        column.origin == origin and sets(query, done) and not _rest.has(done)
+      }
+    }
+
+    invariant every origin: Int {
+      given_values.has(origin) == any done, column in @columns {
+        column.origin == origin
+          and sets(query, done)
+          and not sets_null(query, done)
+          and not _rest.has(done)
+      }
+    }
+
     column = @columns.get(name) else continue
     written.add(column.origin)
     if not may_be_null { given_values.add(column.origin) }
@@ -274,6 +289,15 @@ fn Table.footprint(self, query: Query) -> Footprint {
 
   if query.verb == :insert {
     for _, column in @columns {
+      invariant every origin: Int {
+        defaulted.has(origin) == any done, other in @columns {
+          other.origin == origin
+            and other.has_default
+            and is_oldest(other, @columns)
+            and not _rest.has(done)
+        }
+      }
+
       if column.has_default and @is_oldest(column) { defaulted.add(column.origin) }
     }
   }
@@ -310,6 +334,8 @@ fn Table.may_leave_stale(
 ) -> Bool {
   proved require @columns.get(name) == column, is_footprint(footprint, query, @columns)
   claim result == leaves_stale(query, name, column, self)
+
+  proof oldest_exists(@columns, column)
 
   // The database rejects a call that would give a required column null.
   source = @supplier(query, name)
@@ -382,6 +408,8 @@ fn Table.reached_from(self, source: Str) -> List<Text> {
 }
 
 fn Table.is_oldest(self, column: Column) -> Bool {
+  claim result == is_oldest(column, @columns)
+
   column.id == column.origin
     or @columns.all((_, other) => other.origin != column.origin or other.id >= column.id)
 }

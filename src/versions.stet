@@ -20,11 +20,11 @@ pub spec fn mentions(entries: [VersionEntry], name: Text) -> Bool {
 // The queries are those that the entries declare, and the inherited ones that they don't mention.
 pub spec fn are_extended(inherited: Queries, entries: [VersionEntry], queries: Queries) -> Bool {
   (every name: Text {
-    mentions(entries, name) or queries.get(name) == inherited.get(name)
+    mentions(entries, name) or identical(queries.get(name), inherited.get(name))
   })
     and every entry in entries {
       match entry {
-        :query(query) => queries.get(query.name) == query
+        :query(query) => identical(queries.get(query.name), some(query))
         :remove(removed, _) => not queries.has(removed)
       }
     }
@@ -45,7 +45,7 @@ pub spec fn are_versions_of(versions: Versions, declarations: [VersionDeclaratio
         any declared in declarations { declared.name == name }
       })
       and every name, queries in resolved {
-        versions.get(name) is some(version) and version.queries == queries.values()
+        versions.get(name) is some(version) and identical(version.queries, queries.values())
       }
   }
 }
@@ -59,7 +59,8 @@ pub fn resolve(declarations: [VersionDeclaration]) -> Versions {
     invariant every done, _ in versions { resolved.has(done) }
     invariant every done, its_queries in resolved {
       _rest.has(done)
-        or (versions.get(done) is some(version) and version.queries == its_queries.values())
+        or (versions.get(done) is some(version)
+          and identical(version.queries, its_queries.values()))
     }
 
     versions[name] = Frozen.of(Version { queries: queries.values() })
@@ -72,7 +73,7 @@ pub fn resolve(declarations: [VersionDeclaration]) -> Versions {
 
 fn index_by_name(declarations: [VersionDeclaration]) -> Map<Text, VersionDeclaration> {
   claim if succeeds {
-    (every declared in declarations { result.get(declared.name) == declared })
+    (every declared in declarations { identical(result.get(declared.name), some(declared)) })
       and every name, found in result { found.name == name and declarations.has(found) }
   }
 
