@@ -176,6 +176,7 @@ pub fn Database.apply(edit self, action: Action, declared_versions: Versions) {
     }
   }
 
+  // This is the first half of leads_to, and the live queries make the second.
   prove is_changed(old @schema, action, @schema, old @next_table_id)
   spec changed = @schema
   expose_to_writers(edit @schema, @live)
