@@ -1,11 +1,7 @@
 # Notes
 
 ## Open questions about the spec
-- Are V and W both live for a time during `replace V with W`? The ticket says only how things are
-  after it. They're taken to be, since it stands for `deploy W` and then `retire V`, and SPEC.md has old
-  and new code sharing the database. Otherwise a plan could be called safe while V reads what W spoils,
-  against rules 1, 2 and 5. So a row can be unsafe for a version that its `live` column doesn't show,
-  and a `replace` can't roll back a W that's broken, unless its `undo` block retires W first.
+None.
 
 ## Rules that must always hold
 1. A plan is called safe only if every query of every version that may be live works at every step.
@@ -38,6 +34,9 @@ These hold with triggers as without, in plans and in rollbacks.
   live version. A backfill may be repeated.
 - `replace V with W` is refused for the first of these that applies: V isn't live, or doesn't exist; W
   is live already, or is V; there's no version W. In an `undo` block each is a mistake.
+- V and W are both live for a time during `replace V with W`. So a row can be unsafe for a version that
+  its `live` column doesn't show, and a `replace` can't roll back a W that's broken, unless its `undo`
+  block retires W first.
 - A query that breaks while both versions of a `replace` are live is a problem of that step, or an
   obstacle if it's in a rollback. The `live` column, the lines below the row and `--step` show things
   as they are after it.

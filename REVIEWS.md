@@ -1,4 +1,5 @@
 # Reviews
+The wide table and gaps 2, 10, 14 and 15 have since been fixed. The owner keeps the other gaps as limits.
 
 ## 2027-01-08, at 8df27d5
 One bug, of speed. No crash was found, and no answer that SPEC.md, README.md or NOTES.md rules out.

@@ -1,5 +1,5 @@
 #!/bin/sh
-# Checks that a table of 1,000 columns takes seconds, and not minutes, whatever its columns and queries.
+# Checks that a table of 1,000 columns takes seconds, and not minutes, with each kind of column and query.
 set -eu
 
 # Usage: check NAME STEPS CODE
