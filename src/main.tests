@@ -151,10 +151,10 @@ fn check_report(plan: Str, expected: Str, exit_code: u8, options: Str = "") {
   })
 }
 
-fn check_input_error(plan: Str, message: Str) {
+fn check_input_error(plan: Str, message: Str, options: Str = "") {
   with_tool(() => {
     write_file("plan.roll", plan)
-    expect run_command("plan.roll") == input_error(message)
+    expect run_command("{options} plan.roll") == input_error(message)
   })
 }
 
@@ -1043,4 +1043,218 @@ test "the last retire is blamed for that, after its undo block's mistake" with s
 test "a plan can shut down for good by deploying a version with no queries" with scenarios {
   plan = `version off {}; plan from v1 { retire v1; drop table users; deploy off }`
   with_tool(() => { expect run_command("app.roll -", input: plan).exit_code == 0 })
+}
+
+test "a broken query is listed once, with each step at which it's broken" with scenarios {
+  schema = """
+    table users \{ id required default; name required }
+    table orders \{ user_id required; total required }
+    """
+  versions = """
+    version v1 \{
+      invoice: select total, users.name from orders where user_id, users.id
+      purge: delete from users where id
+    }
+    """
+  plan = """
+    plan from v1 \{
+      rename table users to people
+      rename table people to users
+      drop table users
+    }
+    """
+  expected = """
+    step  live  rollback  action
+       0  v1              start
+       1  v1    yes       rename table users to people  <- UNSAFE
+       2  v1    no        rename table people to users
+       3  v1    no        drop table users  <- UNSAFE
+
+    Last step that still permits rollback: 1 (rename table users to people)
+    No rollback after step 2: undoing step 2 by 'rename table users to people', v1/invoice uses users.name, which doesn't exist
+
+    app.roll:2: steps 1, 3: v1/invoice uses users.name, which doesn't exist
+    app.roll:2: steps 1, 3: v1/invoice uses users.id, which doesn't exist
+    app.roll:3: steps 1, 3: v1/purge uses the table users, which doesn't exist
+    UNSAFE: 3 problems.
+    """
+  with_tool(() => {
+    write_file("schema.roll", schema)
+    write_file("app.roll", versions)
+    expect run_command("- app.roll schema.roll", input: plan)
+      == CommandResult { exit_code: 1, stdout: "{expected}\n" }
+  })
+}
+
+test "--step shows a new table, and undoes every step but a backfill" with scenarios {
+  plan = """
+    table users \{ name required; fax }
+    version v1 \{
+      sign_up: insert into users (name)
+      send: select fax? from users
+    }
+    version v2 extends v1 \{
+      sign_up: insert into users (name, tier)
+      log: insert into events (kind)
+      remove send
+    }
+    plan from v1 \{
+      add column users.tier
+      set default users.tier
+      backfill users.tier
+      require users.tier
+      create table events \{ kind required; note }
+      replace v1 with v2
+      drop default users.tier
+      drop column users.fax
+    }
+    """
+  expected = """
+    After step 7 (drop default users.tier), live: v2
+      users.name is complete, required
+      users.fax may have nulls (not declared filled)
+      users.tier is complete, required
+      events.kind is complete, required
+      events.note may have nulls (v2/log doesn't keep it filled)
+
+    Rollback is possible.
+      undo step 7: set default users.tier
+      undo step 6: replace v2 with v1
+      undo step 5: drop table events
+      undo step 4: relax users.tier
+      undo step 2: drop default users.tier
+      undo step 1: drop column users.tier
+
+    SAFE: every query of every live version is valid at every step.
+    """
+  check_report(plan, expected, exit_code: 0, options: "--step 7")
+}
+
+test "a copy that's backfilled from a column with nulls has them too" with scenarios {
+  plan = """
+    table users \{ email; contact copy of email }
+    version v1 \{ show: select email? from users }
+    version v2 \{ show: select contact from users }
+    plan from v1 \{
+      backfill users.contact from email
+      deploy v2
+    }
+    """
+  expected = """
+    step  live   rollback  action
+       0  v1               start
+       1  v1     yes       backfill users.contact from email
+                             users.contact may have nulls (copied from email, which had nulls)
+       2  v1 v2  yes       deploy v2  <- UNSAFE
+
+    Last step that still permits rollback: 2 (deploy v2)
+
+    plan.roll:3: step 2: v2/show needs a value in users.contact, which may have nulls (copied from email, which had nulls)
+    UNSAFE: 1 problem.
+    """
+  check_report(plan, expected, exit_code: 1)
+}
+
+test "a query that's broken at the start marks the start's row" with scenarios {
+  plan = """
+    table t \{ a }
+    version v1 \{ show: select a from t }
+    plan from v1 \{
+    }
+    """
+  expected = """
+    step  live  rollback  action
+       0  v1              start  <- UNSAFE
+
+    The plan has no steps to roll back.
+
+    plan.roll:2: step 0: v1/show needs a value in t.a, which may have nulls (not declared filled)
+    UNSAFE: 1 problem.
+    """
+  check_report(plan, expected, exit_code: 1)
+}
+
+test "--step 0 shows what the starting versions spoil, and has no way back" with scenarios {
+  plan = """
+    table t \{ a filled; b filled }
+    version v1 \{ add: insert into t (a) }
+    version v2 \{ add: insert into t (a, b) }
+    plan from v2, v1 \{
+      retire v1
+      require t.b
+    }
+    """
+  expected = """
+    At the start, live: v1 v2
+      t.a is complete
+      t.b may have nulls (v1/add doesn't keep it filled)
+
+    plan.roll:6: step 2: can't require t.b: t.b may have nulls (v1/add doesn't keep it filled)
+    UNSAFE: 1 problem.
+    """
+  check_report(plan, expected, exit_code: 1, options: "--step 0")
+}
+
+test "--step can't go past the plan's last step" with scenarios {
+  plan = """
+    table t \{ a filled; b filled }
+    version v1 \{ add: insert into t (a) }
+    version v2 \{ add: insert into t (a, b) }
+    plan from v2, v1 \{
+      retire v1
+      require t.b
+    }
+    """
+  check_input_error(plan, "--step has to be from 0 to 2", options: "--step 3")
+}
+
+test "once the original is dropped, a trigger carries the next oldest copy's default"
+    with scenarios {
+  plan = """
+    table t \{ x required default; y copy of x synced required default; z copy of x synced filled }
+    trigger t.z from y
+    version v1 \{ show: select y, z from t }
+    version v2 extends v1 \{ add: insert into t () }
+    plan from v1 \{
+      drop column t.x
+      replace v1 with v2
+    }
+    """
+  expected = """
+    step  live  rollback  action
+       0  v1              start
+       1  v1    no        drop column t.x
+       2  v2    no        replace v1 with v2
+
+    Last step that still permits rollback: none
+    No rollback after step 1: step 1 drops data, and has no undo block
+
+    SAFE: every query of every live version is valid at every step.
+    """
+  check_report(plan, expected, exit_code: 0)
+}
+
+test "a copy that may get null while another gets a value is stale, and costs the rollback"
+    with scenarios {
+  plan = """
+    table users \{ name required; full_name copy of name synced filled }
+    version v1 \{ show: select full_name from users }
+    version v2 \{ rename: update users set name, full_name? }
+    plan from v1 \{
+      deploy v2
+    }
+    """
+  expected = """
+    step  live   rollback  action
+       0  v1               start
+       1  v1 v2  no        deploy v2  <- UNSAFE
+                             users.full_name may be stale (v2/rename doesn't keep it synced)
+
+    Last step that still permits rollback: none
+    No rollback after step 1: undoing step 1 by 'retire v2', v1/show reads users.full_name, which may be stale (v2/rename doesn't keep it synced)
+
+    plan.roll:2: step 1: v1/show reads users.full_name, which may be stale (v2/rename doesn't keep it synced)
+    UNSAFE: 1 problem.
+    """
+  check_report(plan, expected, exit_code: 1)
 }
