@@ -78,7 +78,7 @@ fn timeline(planned: Release, reviewed: Review) -> List<Text> {
   for index, step in planned.steps {
     number = index + 1
     stage = reviewed.stages[number]
-    permits = if reviewed.obstacles[index] is none { "yes" } else { "no" }
+    permits = if reviewed.obstacles.has(number) { "no" } else { "yes" }
     lines.push(
       row(width, "{number}", live[number], permits, "{step.action}{mark(reviewed, number)}")
     )
@@ -135,13 +135,13 @@ fn rollback_summary(planned: Release, reviewed: Review) -> List<Text> {
   last = reviewed.last_rollback_step()
   named: Text = if last == 0 { "none" } else { "{last} ({planned.steps[last - 1].action})" }
   var lines: List<Text> = ["Last step that still permits rollback: {named}"]
-  if reviewed.obstacles.get(last) is some(some(obstacle)) {
+  if reviewed.obstacles.get(last + 1) is some(obstacle) {
     lines.push("No rollback after step {last + 1}: {wording.obstacle(obstacle)}")
   }
 
   var reopened = List<Int>()
-  for index in last..reviewed.obstacles.size {
-    if reviewed.obstacles[index] is none { reopened.push(index + 1) }
+  for number in last + 1..=planned.steps.size {
+    if not reviewed.obstacles.has(number) { reopened.push(number) }
   }
 
   if not reopened.is_empty() {

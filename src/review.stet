@@ -4,11 +4,15 @@ import ./reversals { only_data_stops }
 import ./rollback { Obstacle, Rollback, UndoMistake, undo_mistake }
 import ./stages { Stage, is_walk, walk }
 
-pub data Review {
-  stages: List<Stage>,  // Stage 0 is the start, and stage n follows step n.
-  obstacles: List<Obstacle?>,  // For each step, what stands in the way of rolling back after it.
-  undo_mistakes: Map<Int, UndoMistake>,  // By the number of the step.
+// Everything here goes by the number of the step, and the start counts as step 0.
+pub type Review {
+  pub readonly stages: List<Stage>,
+  pub readonly obstacles: Map<Int, Obstacle>,  // What stands in the way of rolling back after it.
+  pub readonly undo_mistakes: Map<Int, UndoMistake>,
 }
+  claim not @stages.is_empty()
+  claim every number, _ in @obstacles { 1 <= number < @stages.size }
+  claim every number, _ in @undo_mistakes { 1 <= number < @stages.size }
 
 pub fn Review.of(planned: Release) -> Review {
   claim is_walk(
@@ -17,15 +21,13 @@ pub fn Review.of(planned: Release) -> Review {
     planned.steps.map(step => step.action),
     planned.versions,
   )
-  claim result.obstacles.size == planned.steps.size
-  claim every index, obstacle in result.obstacles {
-    obstacle == Rollback.of(planned, result.stages[..index + 2]).obstacle
+  claim every number in 1..result.stages.size {
+    result.obstacles.get(number) == Rollback.of(planned, result.stages[..number + 1]).obstacle
   }
 
-  claim every number, _ in result.undo_mistakes { 1 <= number <= planned.steps.size }
-  claim every index, step in planned.steps {
-    result.undo_mistakes.get(index + 1)
-      == undo_mistake(step, result.stages[index + 1], planned.versions)
+  claim every number in 1..result.stages.size {
+    result.undo_mistakes.get(number)
+      == undo_mistake(planned.steps[number - 1], result.stages[number], planned.versions)
   }
 
   // In a safe plan, every undo block can be run right after its step, unless the data stops it.
@@ -42,9 +44,23 @@ pub fn Review.of(planned: Release) -> Review {
   claim if result.is_safe() { not result.stages[planned.steps.size].state.live.is_empty() }
 
   reached = walk(planned.start, planned.steps.map(step => step.action), planned.versions)
-  var obstacles = List<Obstacle?>(), undo_mistakes = Map<Int, UndoMistake>()
+  var obstacles = Map<Int, Obstacle>(), undo_mistakes = Map<Int, UndoMistake>()
   for number in 1..reached.size {
-    obstacles.push(Rollback.of(planned, reached[..number + 1]).obstacle)
+    invariant every done, _ in obstacles { 1 <= done < number }
+    invariant every done in 1..number {
+      obstacles.get(done) == Rollback.of(planned, reached[..done + 1]).obstacle
+    }
+
+    invariant every done, _ in undo_mistakes { 1 <= done < number }
+    invariant every done in 1..number {
+      undo_mistakes.get(done)
+        == undo_mistake(planned.steps[done - 1], reached[done], planned.versions)
+    }
+
+    if Rollback.of(planned, reached[..number + 1]).obstacle is some(found) {
+      obstacles[number] = found
+    }
+
     if undo_mistake(planned.steps[number - 1], reached[number], planned.versions) is some(found) {
       undo_mistakes[number] = found
     }
@@ -78,9 +94,13 @@ pub fn Review.shutdown_step(self) -> Int? {
 // Returns 0 if not even the first step permits rollback. An undo block can reopen the way back at a
 // later step, but naming that one would suggest that all the steps before it permit it too.
 pub fn Review.last_rollback_step(self) -> Int {
-  claim 0 <= result <= @obstacles.size
-  claim every index in 0..result { @obstacles[index] is none }
-  claim result == @obstacles.size or @obstacles[result] is not none
+  claim 0 <= result < @stages.size
+  claim every number in 1..=result { not @obstacles.has(number) }
+  claim result == @stages.size - 1 or @obstacles.has(result + 1)
 
-  @obstacles.find_where(obstacle => obstacle is not none) else @obstacles.size
+  for number in 1..@stages.size {
+    if @obstacles.has(number) { return number - 1 }
+  }
+
+  @stages.size - 1
 }

@@ -26,7 +26,7 @@ fn Review.findings(self, number: Int) -> Findings {
     bad_queries: Set.of(stage.faults().map(found => "{found.version}/{found.query}")),
     nulls,
     stale,
-    permits_rollback: number == 0 or @obstacles[number - 1] is none,
+    permits_rollback: not @obstacles.has(number),
   }
 }
 
