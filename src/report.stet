@@ -95,12 +95,11 @@ fn row(live_width: Int, number: Str, live: Str, permits_rollback: Str, text: Str
 }
 
 fn mark(reviewed: Review, number: Int) -> Text {
-  stage = reviewed.stages[number]
-  if stage.refusal is not none { return "  <- REFUSED" }
-  is_safe = stage.is_safe()
-    and not reviewed.undo_mistakes.has(number)
-    and reviewed.shutdown_step() != number
-  if is_safe { "" } else { "  <- UNSAFE" }
+  match reviewed.hazards_at(number).first() {
+    none => ""
+    some(:refused(_)) => "  <- REFUSED"
+    some(_) => "  <- UNSAFE"
+  }
 }
 
 fn live_versions(state: Database) -> Text {
@@ -165,35 +164,35 @@ fn verdict(planned: Release, reviewed: Review) -> List<Text> {
 
 data Problem { at: Location, message: Text }
 
-// Returns each problem once, with the steps that it lasts for.
-fn problems(planned: Release, reviewed: Review) -> Map<Problem, List<Int>> {
-  var found = Map<Problem, List<Int>>()
+// Each problem is there once, with the steps that it lasts for.
+type Problems = Map<Problem, List<Int>>
+
+fn problems(planned: Release, reviewed: Review) -> Problems {
+  var found: Problems = Map()
   for number, stage in reviewed.stages {
-    if stage.refusal is some(reason) {
-      step = planned.steps[number - 1]
-      found.get_or_insert(
-        Problem { at: step.at, message: wording.refused(step.action, reason) },
-        [],
-      ).push(number)
-    }
-
-    if reviewed.undo_mistakes.get(number) is some(mistake) {
-      problem = Problem { at: planned.steps[number - 1].at, message: wording.undo_mistake(mistake) }
-      found.get_or_insert(problem, []).push(number)
-    }
-
-    if reviewed.shutdown_step() == number {
-      found[Problem { at: planned.steps[number - 1].at, message: wording.shutdown }] = [number]
-    }
-
-    for fault in stage.faults() {
-      edit numbers =
-        found.get_or_insert(Problem { at: fault.at, message: wording.query_fault(fault) }, [])
-      if numbers.last() != number { numbers.push(number) }
+    for hazard in reviewed.hazards_at(number) {
+      // The start has no step to blame, but only its queries can be at fault.
+      match hazard {
+        :refused(reason) => {
+          step = planned.steps[number - 1]
+          record(edit found, number, step.at, wording.refused(step.action, reason))
+        }
+        :undo_mistake(mistake) =>
+          record(edit found, number, planned.steps[number - 1].at, wording.undo_mistake(mistake))
+        :shutdown => record(edit found, number, planned.steps[number - 1].at, wording.shutdown)
+        :broken_queries => for fault in stage.faults() {
+          record(edit found, number, fault.at, wording.query_fault(fault))
+        }
+      }
     }
   }
 
   found
+}
+
+fn record(edit found: Problems, number: Int, at: Location, take message: Text) {
+  edit numbers = found.get_or_insert(Problem { at, message }, [])
+  if numbers.last() != number { numbers.push(number) }
 }
 
 // Joins rising numbers into ranges.

@@ -1,4 +1,5 @@
 // The verdict on a whole plan.
+import ./database { Refusal }
 import ./release { Release }
 import ./reversals { only_data_stops }
 import ./rollback { Obstacle, Rollback, UndoMistake, undo_mistake }
@@ -69,17 +70,47 @@ pub fn Review.of(planned: Release) -> Review {
   Review { stages: reached, obstacles, undo_mistakes }
 }
 
+// What can make a step unsafe. The verdict, the marks on the rows and the list of problems all come
+// from these.
+pub type Hazard =
+  | refused(Refusal)
+  | undo_mistake(UndoMistake)
+  | shutdown        // No version is live from here to the end of the plan.
+  | broken_queries  // There may be thousands, so Stage.faults lists them only when asked.
+
+// Returns them in the order in which they're reported.
+pub fn Review.hazards_at(self, number: Int) -> List<Hazard> {
+  require 0 <= number < @stages.size
+  claim result.is_empty()
+    == (@stages[number].refusal is none
+      and not @undo_mistakes.has(number)
+      and @shutdown_step() != number
+      and @stages[number].is_healthy())
+
+  stage = @stages[number]
+  var found = List<Hazard>()
+  if stage.refusal is some(reason) { found.push(:refused(reason)) }
+  if @undo_mistakes.get(number) is some(mistake) { found.push(:undo_mistake(mistake)) }
+  if @shutdown_step() == number { found.push(:shutdown) }
+  if stage.first_fault is not none { found.push(:broken_queries) }
+  found
+}
+
 pub fn Review.is_safe(self) -> Bool {
   claim result
     == (@undo_mistakes.is_empty()
       and (if @stages.last() is some(end) { not end.state.live.is_empty() })
       and every stage in @stages { stage.refusal is none and stage.is_healthy() })
 
-  @undo_mistakes.is_empty() and @shutdown_step() is none and @stages.all(stage => stage.is_safe())
+  for number in 0..@stages.size {
+    if not @hazards_at(number).is_empty() { return false }
+  }
+
+  true
 }
 
 // Returns the step from which no version is live to the end of the plan, if there is one.
-pub fn Review.shutdown_step(self) -> Int? {
+fn Review.shutdown_step(self) -> Int? {
   claim (result is not none) == (@stages.last() is some(end) and end.state.live.is_empty())
   claim if result is some(number) {
     0 <= number < @stages.size

@@ -35,12 +35,6 @@ pub fn Stage.faults(self) -> List<QueryFault> {
 // Every query of every version that may be live is valid.
 pub spec fn Stage.is_healthy(self) -> Bool { @state.serves(@running) }
 
-pub fn Stage.is_safe(self) -> Bool {
-  claim result == (@refusal is none and @is_healthy())
-
-  @refusal is none and @first_fault is none
-}
-
 pub fn Stage.after(self, action: Action, declared: Versions) -> Stage {
   claim (result.refusal is none) == can_take(@state, action, declared)
   claim if result.refusal is none {
@@ -79,11 +73,12 @@ pub proof fn replacing_hides_nothing(
   require before.state.live.has(outgoing)
   require before.after(:replace(outgoing, incoming), declared) returns _
   require before.after(:deploy(incoming), declared) returns _
-  claim before.after(:replace(outgoing, incoming), declared).is_safe()
-    == before.after(:deploy(incoming), declared).is_safe()
 
-  replaced = before.after(:replace(outgoing, incoming), declared)
-  deployed = before.after(:deploy(incoming), declared)
+  spec replaced = before.after(:replace(outgoing, incoming), declared)
+  spec deployed = before.after(:deploy(incoming), declared)
+  claim (replaced.refusal is none) == (deployed.refusal is none)
+  claim if replaced.refusal is none { replaced.is_healthy() == deployed.is_healthy() }
+
   if replaced.refusal is none {
     database.outgoing_spoils_no_more(
       before.state.schema, outgoing, before.state.live, replaced.running, replaced.state.live,
@@ -93,7 +88,6 @@ pub proof fn replacing_hides_nothing(
       before.state.schema, replaced.running, replaced.state.schema, deployed.running,
       deployed.state.schema,
     )
-    prove replaced.is_healthy() == deployed.is_healthy()
   }
 }
 
