@@ -1,18 +1,16 @@
-// These tests run the real main on a simulated machine.
+// Runs the real main on a simulated machine. The tests here are of the command itself, and cases/
+// has a file for each subject, whose tests use these helpers.
 import server/scenarios { CommandResult, run_command, write_file }
-import ./printed { check_close_up, check_overview }
-import ./samples { Dice }
 
 const app: Str = embed "../examples/app.roll"
 const careful: Str = embed "../examples/careful.roll"
 const hasty: Str = embed "../examples/hasty.roll"
 const reversible: Str = embed "../examples/reversible.roll"
-const mistakes: Str = embed "../test/mistakes.roll"
 const careful_report: Str = embed "../test/careful.out"
 const hasty_report: Str = embed "../test/hasty.out"
-const mistakes_report: Str = embed "../test/mistakes.out"
 
-fn with_tool(scene: fn()) {
+// Runs the scene on a machine that has the program and the examples.
+pub fn with_tool(scene: fn()) {
   scenarios.run(
     main,
     autostart: false,
@@ -21,8 +19,23 @@ fn with_tool(scene: fn()) {
   )
 }
 
-fn input_error(message: Str) -> CommandResult {
+pub fn input_error(message: Str) -> CommandResult {
   CommandResult { exit_code: 2, stderr: "rollcheck: {message}\n" }
+}
+
+// Checks all that the command prints for plan.roll, and its exit code.
+pub fn check_report(plan: Str, expected: Str, exit_code: u8, options: Str = "") {
+  with_tool(() => {
+    write_file("plan.roll", plan)
+    expect run_command("{options} plan.roll") == CommandResult { exit_code, stdout: "{expected}\n" }
+  })
+}
+
+pub fn check_input_error(plan: Str, message: Str, options: Str = "") {
+  with_tool(() => {
+    write_file("plan.roll", plan)
+    expect run_command("{options} plan.roll") == input_error(message)
+  })
 }
 
 test "a careful plan is safe, and one that backfills too soon isn't" with scenarios {
@@ -31,26 +44,6 @@ test "a careful plan is safe, and one that backfills too soon isn't" with scenar
     expect run_command("- app.roll", input: careful) == CommandResult { stdout: careful_report }
     expect run_command("app.roll hasty.roll")
       == CommandResult { exit_code: 1, stdout: hasty_report }
-  })
-}
-
-test "each kind of problem is explained" with scenarios {
-  with_tool(() => {
-    write_file("mistakes.roll", mistakes)
-    expect run_command("mistakes.roll") == CommandResult { exit_code: 1, stdout: mistakes_report }
-  })
-}
-
-test "a query that's broken before the plan starts is reported once" with scenarios {
-  with_tool(() => {
-    ran = run_command(
-      "app.roll -",
-      input: `version v0 { q: select age from users where age }; plan from v0 {}`,
-    )
-    expect ran.exit_code == 1
-    expect ran.stdout.ends_with(
-      "\n\n-:1: step 0: v0/q uses users.age, which doesn't exist\nUNSAFE: 1 problem.\n"
-    )
   })
 }
 
@@ -83,78 +76,11 @@ test "the last step that permits rollback comes before the first that doesn't" w
   })
 }
 
-test "--step shows the columns and the way back" with scenarios {
-  with_tool(() => {
-    expected = """
-      After step 4 (backfill users.full_name from name), live: v2
-        users.id is complete, required, with a default
-        users.name is complete, required
-        users.email may have nulls (not declared filled)
-        users.full_name is complete
-
-      Rollback is possible.
-        undo step 3: deploy v1
-        undo step 2: retire v2
-        undo step 1: drop column users.full_name
-
-      SAFE: every query of every live version is valid at every step.
-
-      """
-    expect run_command("--step 4 app.roll careful.roll") == CommandResult { stdout: expected }
-    expect run_command("--step 11 app.roll careful.roll").stdout
-      .contains("\nNo rollback: step 11 drops data, and has no undo block\n")
-  })
-}
-
-test "--step has to name a step, and still judges the whole plan" with scenarios {
-  with_tool(() => {
-    expect run_command("--step 0 app.roll hasty.roll").exit_code == 1
-    for number in [-1, 8] {
-      expect run_command("--step={number} app.roll hasty.roll")
-        == input_error("--step has to be from 0 to 7")
-    }
-  })
-}
-
 test "undo blocks can keep rollback open past a dropped column" with scenarios {
   with_tool(() => {
     ran = run_command("app.roll -", input: reversible)
     expect ran.exit_code == 0
     expect ran.stdout.contains("permits rollback: 11 (drop column users.name)\n\nSAFE")
-  })
-}
-
-test "what's printed for a random release, and the exit code, agree with the model" with scenarios {
-  seed = each(100..126)
-  var dice = Dice(seed, has_triggers: each(false, true), has_replaces: seed >= 120)
-  with_tool(() => {
-    for _ in 0..100 {
-      sample = dice.release()
-      exit_code = if sample.outcomes.all(outcome => outcome.is_safe()) { 0 } else { 1 }
-      number = dice.below(sample.outcomes.size)
-      overview = run_command("-", input: sample.text)
-      close_up = run_command("--step {number} -", input: sample.text)
-      for ran in [overview, close_up] {
-        expect (ran.exit_code, ran.stderr, sample.text) == (exit_code, "", sample.text)
-      }
-
-      check_overview(sample, overview.stdout)
-      check_close_up(sample, number, close_up.stdout)
-    }
-  })
-}
-
-fn check_report(plan: Str, expected: Str, exit_code: u8, options: Str = "") {
-  with_tool(() => {
-    write_file("plan.roll", plan)
-    expect run_command("{options} plan.roll") == CommandResult { exit_code, stdout: "{expected}\n" }
-  })
-}
-
-fn check_input_error(plan: Str, message: Str, options: Str = "") {
-  with_tool(() => {
-    write_file("plan.roll", plan)
-    expect run_command("{options} plan.roll") == input_error(message)
   })
 }
 
@@ -607,22 +533,6 @@ test "backfills fire triggers too" with scenarios {
   check_report(plan, expected, exit_code: 0)
 }
 
-test "the order of the starting triggers changes nothing that's printed" with scenarios {
-  var dice = Dice(each(200..204), has_triggers: true)
-  with_tool(() => {
-    for _ in 0..50 {
-      lines = dice.release().text.lines().map(line => "{line}\n")
-      var triggers = lines.filter(line => line.starts_with("trigger "))
-      rest = lines.filter(line => not triggers.has(line)).join("")
-      command = ["-", "--step {dice.below(9)} -"][dice.below(2)]
-      first = run_command(command, input: rest + triggers.join(""))
-      expect first.exit_code <= 1
-      triggers.reverse()
-      expect run_command(command, input: rest + triggers.join("")) == first
-    }
-  })
-}
-
 test "a replace is one step, and so is its reversal" with scenarios {
   plan = """
     table users \{ id required default; name required }
@@ -1045,91 +955,6 @@ test "a plan can shut down for good by deploying a version with no queries" with
   with_tool(() => { expect run_command("app.roll -", input: plan).exit_code == 0 })
 }
 
-test "a broken query is listed once, with each step at which it's broken" with scenarios {
-  schema = """
-    table users \{ id required default; name required }
-    table orders \{ user_id required; total required }
-    """
-  versions = """
-    version v1 \{
-      invoice: select total, users.name from orders where user_id, users.id
-      purge: delete from users where id
-    }
-    """
-  plan = """
-    plan from v1 \{
-      rename table users to people
-      rename table people to users
-      drop table users
-    }
-    """
-  expected = """
-    step  live  rollback  action
-       0  v1              start
-       1  v1    yes       rename table users to people  <- UNSAFE
-       2  v1    no        rename table people to users
-       3  v1    no        drop table users  <- UNSAFE
-
-    Last step that still permits rollback: 1 (rename table users to people)
-    No rollback after step 2: undoing step 2 by 'rename table users to people', v1/invoice uses users.name, which doesn't exist
-
-    app.roll:2: steps 1, 3: v1/invoice uses users.name, which doesn't exist
-    app.roll:2: steps 1, 3: v1/invoice uses users.id, which doesn't exist
-    app.roll:3: steps 1, 3: v1/purge uses the table users, which doesn't exist
-    UNSAFE: 3 problems.
-    """
-  with_tool(() => {
-    write_file("schema.roll", schema)
-    write_file("app.roll", versions)
-    expect run_command("- app.roll schema.roll", input: plan)
-      == CommandResult { exit_code: 1, stdout: "{expected}\n" }
-  })
-}
-
-test "--step shows a new table, and undoes every step but a backfill" with scenarios {
-  plan = """
-    table users \{ name required; fax }
-    version v1 \{
-      sign_up: insert into users (name)
-      send: select fax? from users
-    }
-    version v2 extends v1 \{
-      sign_up: insert into users (name, tier)
-      log: insert into events (kind)
-      remove send
-    }
-    plan from v1 \{
-      add column users.tier
-      set default users.tier
-      backfill users.tier
-      require users.tier
-      create table events \{ kind required; note }
-      replace v1 with v2
-      drop default users.tier
-      drop column users.fax
-    }
-    """
-  expected = """
-    After step 7 (drop default users.tier), live: v2
-      users.name is complete, required
-      users.fax may have nulls (not declared filled)
-      users.tier is complete, required
-      events.kind is complete, required
-      events.note may have nulls (v2/log doesn't keep it filled)
-
-    Rollback is possible.
-      undo step 7: set default users.tier
-      undo step 6: replace v2 with v1
-      undo step 5: drop table events
-      undo step 4: relax users.tier
-      undo step 2: drop default users.tier
-      undo step 1: drop column users.tier
-
-    SAFE: every query of every live version is valid at every step.
-    """
-  check_report(plan, expected, exit_code: 0, options: "--step 7")
-}
-
 test "a copy that's backfilled from a column with nulls has them too" with scenarios {
   plan = """
     table users \{ email; contact copy of email }
@@ -1153,59 +978,6 @@ test "a copy that's backfilled from a column with nulls has them too" with scena
     UNSAFE: 1 problem.
     """
   check_report(plan, expected, exit_code: 1)
-}
-
-test "a query that's broken at the start marks the start's row" with scenarios {
-  plan = """
-    table t \{ a }
-    version v1 \{ show: select a from t }
-    plan from v1 \{
-    }
-    """
-  expected = """
-    step  live  rollback  action
-       0  v1              start  <- UNSAFE
-
-    The plan has no steps to roll back.
-
-    plan.roll:2: step 0: v1/show needs a value in t.a, which may have nulls (not declared filled)
-    UNSAFE: 1 problem.
-    """
-  check_report(plan, expected, exit_code: 1)
-}
-
-test "--step 0 shows what the starting versions spoil, and has no way back" with scenarios {
-  plan = """
-    table t \{ a filled; b filled }
-    version v1 \{ add: insert into t (a) }
-    version v2 \{ add: insert into t (a, b) }
-    plan from v2, v1 \{
-      retire v1
-      require t.b
-    }
-    """
-  expected = """
-    At the start, live: v1 v2
-      t.a is complete
-      t.b may have nulls (v1/add doesn't keep it filled)
-
-    plan.roll:6: step 2: can't require t.b: t.b may have nulls (v1/add doesn't keep it filled)
-    UNSAFE: 1 problem.
-    """
-  check_report(plan, expected, exit_code: 1, options: "--step 0")
-}
-
-test "--step can't go past the plan's last step" with scenarios {
-  plan = """
-    table t \{ a filled; b filled }
-    version v1 \{ add: insert into t (a) }
-    version v2 \{ add: insert into t (a, b) }
-    plan from v2, v1 \{
-      retire v1
-      require t.b
-    }
-    """
-  check_input_error(plan, "--step has to be from 0 to 2", options: "--step 3")
 }
 
 test "once the original is dropped, a trigger carries the next oldest copy's default"
