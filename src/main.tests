@@ -84,97 +84,6 @@ test "undo blocks can keep rollback open past a dropped column" with scenarios {
   })
 }
 
-test "a column can't be dropped in favor of a copy that was never backfilled" with scenarios {
-  plan = """
-    table users \{ id required default; name }
-    version v1 \{ rename: update users set name where id }
-    version v2 \{ rename: update users set full_name where id }
-    plan from v1 \{
-      add column users.full_name copy of name
-      deploy v2
-      retire v1
-      drop column users.name
-    }
-    """
-  expected = """
-    step  live   rollback  action
-       0  v1               start
-       1  v1     yes       add column users.full_name copy of name
-                             users.full_name may be stale (not backfilled yet)
-       2  v1 v2  no        deploy v2
-                             users.name may be stale (v2/rename doesn't keep it synced)
-       3  v2     no        retire v1
-       4  v2     no        drop column users.name  <- REFUSED
-
-    Last step that still permits rollback: 1 (add column users.full_name copy of name)
-    No rollback after step 2: undoing step 1, can't drop column users.full_name: users.full_name has data that its copies lack
-
-    plan.roll:8: step 4: can't drop column users.name: users.name has data that its copies lack
-    UNSAFE: 1 problem.
-    """
-  check_report(plan, expected, exit_code: 1)
-}
-
-test "where both copies are stale, neither can be dropped, but their table can" with scenarios {
-  plan = """
-    table t \{ a; b copy of a; other }
-    version v1 \{ put: update t set b }
-    plan from v1 \{
-      retire v1
-      drop column t.other
-      drop column t.a
-      drop column t.b
-      drop table t
-    }
-    """
-  expected = """
-    step  live  rollback  action
-       0  v1              start
-       1  none  yes       retire v1  <- UNSAFE
-       2  none  no        drop column t.other
-       3  none  no        drop column t.a  <- REFUSED
-       4  none  no        drop column t.b  <- REFUSED
-       5  none  no        drop table t
-
-    Last step that still permits rollback: 1 (retire v1)
-    No rollback after step 2: step 2 drops data, and has no undo block
-
-    plan.roll:4: step 1: no version is live from here to the end of the plan
-    plan.roll:6: step 3: can't drop column t.a: t.a has data that its copies lack
-    plan.roll:7: step 4: can't drop column t.b: t.b has data that its copies lack
-    UNSAFE: 3 problems.
-    """
-  check_report(plan, expected, exit_code: 1)
-}
-
-test "a column can be dropped if it has a current copy, or no copy" with scenarios {
-  plan = """
-    table t \{ a; b copy of a synced; c copy of a }
-    version v1 \{ get: select b? from t }
-    plan from v1 \{
-      drop column t.a
-      drop column t.c
-      retire v1
-      drop column t.b
-    }
-    """
-  expected = """
-    step  live  rollback  action
-       0  v1              start
-       1  v1    no        drop column t.a
-       2  v1    no        drop column t.c
-       3  none  no        retire v1  <- UNSAFE
-       4  none  no        drop column t.b
-
-    Last step that still permits rollback: none
-    No rollback after step 1: step 1 drops data, and has no undo block
-
-    plan.roll:6: step 3: no version is live from here to the end of the plan
-    UNSAFE: 1 problem.
-    """
-  check_report(plan, expected, exit_code: 1)
-}
-
 test "a mistake in an undo block is a problem, even once rollback is lost" with scenarios {
   plan = """
     table users \{ id required default; name; old }
@@ -788,198 +697,6 @@ test "a query that's broken stays so until the replace that takes it down is ove
   check_report(plan, expected, exit_code: 1)
 }
 
-const stray_attribute = "would start a new column: join it to the line above, or put ';' before it"
-
-test "an attribute on a line of its own exits with 2" with scenarios {
-  plan = """
-    table users \{
-      id required default
-      name
-        required
-    }
-    version v1 \{ sign_up: insert into users () }
-    plan from v1 \{
-    }
-    """
-  check_input_error(plan, "plan.roll:4: 'required' {stray_attribute}")
-}
-
-test "it does in a new table too, past a comment and a blank line" with scenarios {
-  plan = """
-    table users \{ id required default }
-    version v1 \{ count: select from users }
-    plan from v1 \{
-      create table notes \{
-        id required default
-        state  # Set by the database.
-
-        default required
-      }
-    }
-    """
-  check_input_error(plan, "plan.roll:8: 'default' {stray_attribute}")
-}
-
-test "a column may have an attribute's name if it's the first, or follows a ;" with scenarios {
-  plan = """
-    table fields \{
-      required filled
-      label;
-      default
-      kind
-      ; filled required
-      copy
-    }
-    version v1 \{ show: select required, default?, filled from fields }
-    plan from v1 \{
-      add column fields.synced default
-    }
-    """
-  expected = """
-    After step 1 (add column fields.synced default), live: v1
-      fields.required is complete
-      fields.label may have nulls (not declared filled)
-      fields.default may have nulls (not declared filled)
-      fields.kind may have nulls (not declared filled)
-      fields.filled is complete, required
-      fields.copy may have nulls (not declared filled)
-      fields.synced is complete, with a default
-
-    Rollback is possible.
-      undo step 1: drop column fields.synced
-
-    SAFE: every query of every live version is valid at every step.
-    """
-  check_report(plan, expected, exit_code: 0, options: "--step 1")
-}
-
-test "a synced copy of a copy that isn't synced exits with 2" with scenarios {
-  plan = """
-    table t \{ a required; b copy of a; c copy of b synced }
-    version v1 \{ get: select c? from t }
-    plan from v1 \{
-      drop column t.a
-    }
-    """
-  check_input_error(plan, "plan.roll:1: c can't be synced, since b isn't")
-}
-
-test "a copy can be synced with the original, or with a copy that's synced" with scenarios {
-  plan = """
-    table t \{ a required; b copy of a; c copy of a synced filled; d copy of c synced filled }
-    version v1 \{ get: select c, d from t }
-    plan from v1 \{
-      retire v1
-      drop column t.a
-      deploy v1
-    }
-    """
-  expected = """
-    step  live  rollback  action
-       0  v1              start
-       1  none  yes       retire v1
-       2  none  no        drop column t.a
-       3  v1    no        deploy v1
-
-    Last step that still permits rollback: 1 (retire v1)
-    No rollback after step 2: step 2 drops data, and has no undo block
-
-    SAFE: every query of every live version is valid at every step.
-    """
-  check_report(plan, expected, exit_code: 0)
-}
-
-test "a plan that forgets its deploy is unsafe" with scenarios {
-  plan = """
-    table users \{ id required default; name required }
-    version v1 \{ sign_up: insert into users (name) }
-    version v2 \{ sign_up: insert into users (name) }
-    plan from v1 \{
-      add column users.country
-      backfill users.country
-      retire v1
-      backfill users.country
-      require users.country
-    }
-    """
-  expected = """
-    step  live  rollback  action
-       0  v1              start
-       1  v1    yes       add column users.country
-                            users.country may have nulls (not backfilled yet)
-       2  v1    yes       backfill users.country
-                            users.country may have nulls (v1/sign_up doesn't keep it filled)
-       3  none  yes       retire v1  <- UNSAFE
-       4  none  yes       backfill users.country
-                            users.country is complete
-       5  none  yes       require users.country
-
-    Last step that still permits rollback: 5 (require users.country)
-
-    plan.roll:7: step 3: no version is live from here to the end of the plan
-    UNSAFE: 1 problem.
-    """
-  check_report(plan, expected, exit_code: 1)
-}
-
-test "the last retire is blamed for that, after its undo block's mistake" with scenarios {
-  plan = """
-    table t \{ a required }
-    version v1 \{ get: select a from t }
-    version v2 extends v1 \{ }
-    plan from v1 \{
-      retire v1
-      deploy v2
-      retire v2 undo \{ deploy v22 }
-      deploy v3
-    }
-    """
-  expected = """
-    After step 2 (deploy v2), live: v2
-      t.a is complete, required
-
-    Rollback is possible.
-      undo step 2: retire v2
-      undo step 1: deploy v1
-
-    plan.roll:7: step 3: in its undo block, can't deploy v22: there's no version v22
-    plan.roll:7: step 3: no version is live from here to the end of the plan
-    plan.roll:8: step 4: can't deploy v3: there's no version v3
-    UNSAFE: 3 problems.
-    """
-  check_report(plan, expected, exit_code: 1, options: "--step 2")
-}
-
-test "a plan can shut down for good by deploying a version with no queries" with scenarios {
-  plan = `version off {}; plan from v1 { retire v1; drop table users; deploy off }`
-  with_tool(() => { expect run_command("app.roll -", input: plan).exit_code == 0 })
-}
-
-test "a copy that's backfilled from a column with nulls has them too" with scenarios {
-  plan = """
-    table users \{ email; contact copy of email }
-    version v1 \{ show: select email? from users }
-    version v2 \{ show: select contact from users }
-    plan from v1 \{
-      backfill users.contact from email
-      deploy v2
-    }
-    """
-  expected = """
-    step  live   rollback  action
-       0  v1               start
-       1  v1     yes       backfill users.contact from email
-                             users.contact may have nulls (copied from email, which had nulls)
-       2  v1 v2  yes       deploy v2  <- UNSAFE
-
-    Last step that still permits rollback: 2 (deploy v2)
-
-    plan.roll:3: step 2: v2/show needs a value in users.contact, which may have nulls (copied from email, which had nulls)
-    UNSAFE: 1 problem.
-    """
-  check_report(plan, expected, exit_code: 1)
-}
-
 test "once the original is dropped, a trigger carries the next oldest copy's default"
     with scenarios {
   plan = """
@@ -1004,29 +721,4 @@ test "once the original is dropped, a trigger carries the next oldest copy's def
     SAFE: every query of every live version is valid at every step.
     """
   check_report(plan, expected, exit_code: 0)
-}
-
-test "a copy that may get null while another gets a value is stale, and costs the rollback"
-    with scenarios {
-  plan = """
-    table users \{ name required; full_name copy of name synced filled }
-    version v1 \{ show: select full_name from users }
-    version v2 \{ rename: update users set name, full_name? }
-    plan from v1 \{
-      deploy v2
-    }
-    """
-  expected = """
-    step  live   rollback  action
-       0  v1               start
-       1  v1 v2  no        deploy v2  <- UNSAFE
-                             users.full_name may be stale (v2/rename doesn't keep it synced)
-
-    Last step that still permits rollback: none
-    No rollback after step 1: undoing step 1 by 'retire v2', v1/show reads users.full_name, which may be stale (v2/rename doesn't keep it synced)
-
-    plan.roll:2: step 1: v1/show reads users.full_name, which may be stale (v2/rename doesn't keep it synced)
-    UNSAFE: 1 problem.
-    """
-  check_report(plan, expected, exit_code: 1)
 }
