@@ -60,6 +60,6 @@ test "the checker agrees with a database that runs the queries" {
   compare_with_model(Dice(each(0..40), has_triggers: each(false, true)))
 }
 
-test "it agrees where versions are replaced too" {
+test "the checker agrees with the model on plans that replace versions" {
   compare_with_model(Dice(each(40..50), has_triggers: each(false, true), has_replaces: true))
 }
