@@ -1,8 +1,19 @@
 // Lets tests write their inputs in the plan language.
-import ./parse { parse }
-import ./syntax { Query, Step }
+import ./parse { Declaration, parse }
+import ./release { Release, assemble }
+import ./syntax { InputError, Query, Step }
 import ./tables { Table }
 import ./versions { Versions, resolve }
+
+// Returns the message with which `read` refuses the text, or "no error".
+pub fn error_in<T: Owned>(read: fn(Str) -> T fails InputError, text: Str) -> Text {
+  _ = read(text) catch e { return "{e}" }
+  "no error"
+}
+
+pub fn declarations_of(text: Str) -> List<Declaration> { parse("in", text) }
+
+pub fn release_of(text: Str) -> Release { assemble(declarations_of(text)) }
 
 pub fn query_of(text: Str) -> Query {
   [:version(version)] = parse("in", "version v \{ q: {text} }") else panic("expected one version")

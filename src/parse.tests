@@ -1,10 +1,5 @@
-import ./helpers { query_of, step_of }
+import ./helpers { declarations_of, error_in, query_of, step_of }
 import ./samples { Dice }
-
-fn error_in(text: Str) -> Text {
-  _ = parse("in", text) catch e { return "{e}" }
-  "no error"
-}
 
 test "a table's columns keep their attributes" {
   text = `
@@ -38,15 +33,19 @@ test "a file that was saved on Windows reads the same" {
 }
 
 test "a mistake in a table is reported with its line" {
-  expect error_in("table t \{\n a int\n}")
+  expect error_in(declarations_of, "table t \{\n a int\n}")
     == "in:2: expected 'required', 'default', 'filled', 'copy of', 'synced' or a new line, "
       + "but found 'int'"
-  expect error_in(`table t {} x`) == "in:1: expected the end of the line, but found 'x'"
-  expect error_in(`table t { a`) == "in:1: expected '}', but found the end of the file"
-  expect error_in(`table t { é }`) == "in:1: expected the name of a column, but found 'é'"
-  expect error_in("table\n") == "in:1: expected the name of a table, but found the end of the line"
-  expect error_in(`table t { a } }`) == "in:1: this '}' closes nothing"
-  expect error_in(`table t { a synced }`) == "in:1: only a copy can be synced"
+  expect error_in(declarations_of, `table t {} x`)
+    == "in:1: expected the end of the line, but found 'x'"
+  expect error_in(declarations_of, `table t { a`)
+    == "in:1: expected '}', but found the end of the file"
+  expect error_in(declarations_of, `table t { é }`)
+    == "in:1: expected the name of a column, but found 'é'"
+  expect error_in(declarations_of, "table\n")
+    == "in:1: expected the name of a table, but found the end of the line"
+  expect error_in(declarations_of, `table t { a } }`) == "in:1: this '}' closes nothing"
+  expect error_in(declarations_of, `table t { a synced }`) == "in:1: only a copy can be synced"
 }
 
 fn read_of(table_name: Str, column: Str, accepts_null: Bool = false) -> Read {
@@ -82,11 +81,12 @@ test "a version can extend another, and remove its queries" {
 }
 
 test "a mistake in a query is reported with its line" {
-  expect error_in(`version v { q: select * from t }`)
+  expect error_in(declarations_of, `version v { q: select * from t }`)
     == "in:1: expected the name of a column, but found '*'"
-  expect error_in(`version v { select a from t }`)
+  expect error_in(declarations_of, `version v { select a from t }`)
     == "in:1: expected ':' after the query's name, but found 'a'"
-  expect error_in(`version v { q: update t set a, a? }`) == "in:1: a is written twice"
+  expect error_in(declarations_of, `version v { q: update t set a, a? }`)
+    == "in:1: a is written twice"
 }
 
 test "a step is printed as it was written" {
@@ -128,12 +128,13 @@ test "a step may say how it's undone" {
 }
 
 test "a mistake in a plan is reported with its line" {
-  expect error_in(`plan { }`) == `in:1: expected 'from', but found '{'`
-  expect error_in(`plan from v1, v2 { require a }`)
+  expect error_in(declarations_of, `plan { }`) == `in:1: expected 'from', but found '{'`
+  expect error_in(declarations_of, `plan from v1, v2 { require a }`)
     == "in:1: expected '.' and a column of the table a, but found '}'"
-  expect error_in(`plan from v1 { add column t.a filled }`)
+  expect error_in(declarations_of, `plan from v1 { add column t.a filled }`)
     == "in:1: a is new, so it can't be filled or synced"
-  expect error_in(`plan from v1 { drop trigger t.a }`) == "in:1: expected 'from', but found '}'"
+  expect error_in(declarations_of, `plan from v1 { drop trigger t.a }`)
+    == "in:1: expected 'from', but found '}'"
 }
 
 test "a replace needs its with, and both versions" {
@@ -144,21 +145,22 @@ test "a replace needs its with, and both versions" {
     ("v1 with-cache", "'with', but found 'with-cache'"),
     ("v1 with", "the name of a version, but found '}'"),
   ] {
-    expect error_in("plan from v1 \{ replace {rest} }") == "in:1: expected {message}"
+    expect error_in(declarations_of, "plan from v1 \{ replace {rest} }")
+      == "in:1: expected {message}"
   }
 }
 
 test "a word that isn't in the language is never taken for one that is" {
-  expect error_in(`version v { q: upsert into t (a) }`)
+  expect error_in(declarations_of, `version v { q: upsert into t (a) }`)
     == "in:1: expected 'select', 'insert', 'update' or 'delete', but found 'upsert'"
-  expect error_in(`plan from v1 { deployed v2 }`)
+  expect error_in(declarations_of, `plan from v1 { deployed v2 }`)
     == "in:1: expected a step (deploy, retire, replace, create, add, drop, rename, backfill, "
       + "require, relax or set), but found 'deployed'"
-  expect error_in(`plan from v1 { create index t.a }`)
+  expect error_in(declarations_of, `plan from v1 { create index t.a }`)
     == "in:1: expected 'table' or 'trigger', but found 'index'"
-  expect error_in(`plan from v1 { drop index t.a }`)
+  expect error_in(declarations_of, `plan from v1 { drop index t.a }`)
     == "in:1: expected 'table', 'column', 'default' or 'trigger', but found 'index'"
-  expect error_in(`plan from v1 { rename t.a to b }`)
+  expect error_in(declarations_of, `plan from v1 { rename t.a to b }`)
     == "in:1: expected 'table' or 'column', but found 't'"
 }
 
@@ -193,7 +195,7 @@ test "a line break inside a statement is refused, so it can't change what the st
       if byte != ' ' { continue }
       is_allowed = text[at - 1] is '{' | ';' | ',' or text[at + 1] == '}'
       broken = "{text[..at]}{breaks[dice.below(breaks.size)]}{text[at + 1..]}"
-      expect (error_in(broken) == "no error", broken) == (is_allowed, broken)
+      expect (error_in(declarations_of, broken) == "no error", broken) == (is_allowed, broken)
     }
   }
 }

@@ -1,5 +1,5 @@
 // Compares the checker with the model, on random releases.
-import ./parse { parse }
+import ./helpers { release_of }
 import ./samples { Dice, Outcome }
 
 // What the checker and the model have to agree on after a step.
@@ -45,7 +45,7 @@ fn findings_of(outcome: Outcome) -> Findings {
 fn compare_with_model(take dice: Dice) {
   for _ in 0..500 {
     sample = dice.release()
-    reviewed = Review.of(release.assemble(parse("in", sample.text)))
+    reviewed = Review.of(release_of(sample.text))
 
     // The text is on both sides so that a failure shows it.
     for number, outcome in sample.outcomes {

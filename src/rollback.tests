@@ -1,4 +1,4 @@
-import ./parse { parse }
+import ./helpers { release_of }
 import ./wording
 
 const app = `
@@ -20,7 +20,7 @@ const expand = `
 
 // Says whether the last of these steps can be rolled back.
 fn outcome(steps: Str, from: Str = "old") -> Text {
-  planned = release.assemble(parse("in", "{app}\nplan from {from} \{ {steps} }"))
+  planned = release_of("{app}\nplan from {from} \{ {steps} }")
   reached = walk(planned.start, planned.steps.map(step => step.action), planned.versions)
   if Rollback.of(planned, reached).obstacle is some(found) {
     wording.obstacle(found)
@@ -117,7 +117,7 @@ test "a step that was refused isn't undone" { expect outcome("add column t.a") =
 
 // Returns the reason for the mistake in this undo block, if it has one.
 fn mistake_in(block: Str) -> Text? {
-  planned = release.assemble(parse("in", "{app}\nplan from old \{ retire old undo \{ {block} } }"))
+  planned = release_of("{app}\nplan from old \{ retire old undo \{ {block} } }")
   step = planned.steps[0]
   reached = walk(planned.start, [step.action], planned.versions)
   undo_mistake(step, reached[1], planned.versions).map(found => wording.refusal(found.reason))

@@ -1,10 +1,5 @@
 import sim
-import ./helpers { versions_of }
-
-fn error_in(text: Str) -> Text {
-  _ = versions_of(text) catch e { return "{e}" }
-  "no error"
-}
+import ./helpers { error_in, versions_of }
 
 test "a version inherits what it doesn't replace or remove, in whatever order they're declared" {
   found = versions_of(`
@@ -22,12 +17,12 @@ test "a version inherits what it doesn't replace or remove, in whatever order th
 }
 
 test "versions that don't add up are refused" {
-  expect error_in(`version a {}; version a {}`) == "in:1: version a is declared twice"
-  expect error_in(`version a extends b {}`) == "in:1: there's no version b"
-  expect error_in(`version a extends b {}; version b extends a {}`)
+  expect error_in(versions_of, `version a {}; version a {}`) == "in:1: version a is declared twice"
+  expect error_in(versions_of, `version a extends b {}`) == "in:1: there's no version b"
+  expect error_in(versions_of, `version a extends b {}; version b extends a {}`)
     == "in:1: version a extends itself"
-  expect error_in(`version a { remove q }`) == "in:1: version a inherits no query q"
-  expect error_in(`version a { q: select from t; q: delete from t }`)
+  expect error_in(versions_of, `version a { remove q }`) == "in:1: version a inherits no query q"
+  expect error_in(versions_of, `version a { q: select from t; q: delete from t }`)
     == "in:1: version a names the query q twice"
 }
 
