@@ -1,7 +1,8 @@
 // Checks one query against the tables as they stand.
 import ./definitions { is_valid, may_run, meets_requirements, reads_good_data, runs }
+import ./marks { Cause }
 import ./syntax { ColumnName, Query }
-import ./tables { Cause, Table }
+import ./tables { Table }
 
 pub type Fault =
   | no_table(table_name: Text)

@@ -8,19 +8,12 @@ import ./definitions {
 import ./effects {
   are_copies, can_alter, can_alter_but_for_data, can_declare, is_altered, is_created, is_found,
 }
+import ./marks { Cause, Marks, mark_all, move_cause, set_cause, unmark_all }
 import ./syntax { Alteration, ColumnDeclaration, Query }
 
 // Ids count up as columns are added, and survive a rename. `origin` is the id of the column that
 // first held this data, so columns that share one are copies of each other.
 pub data Column { id: Int, origin: Int, is_required: Bool, has_default: Bool }
-
-// Why a column may have nulls, or may be stale.
-pub type Cause =
-  | from_the_start
-  | never_backfilled
-  | writer(version: Text, query: Text)
-  | nulls_in_source(source: Text)
-  | filled_alone(other_copy: Text)
 
 pub type Refusal =
   | no_column(column: Text)
@@ -49,8 +42,8 @@ pub fn Refusal.is_due_to_data(self) -> Bool {
 pub type Table {
   pub readonly id: Int,  // It tells a table from a later one that has the same name.
   pub readonly columns: Map<Text, Column> = Map(),
-  pub readonly nulls: Map<Text, Cause> = Map(),
-  pub readonly stale: Map<Text, Cause> = Map(),
+  pub readonly nulls: Marks = Map(),
+  pub readonly stale: Marks = Map(),
   pub readonly triggers: Map<Text, Text> = Map(),  // For each column that has one, its source.
   pub readonly next_column_id: Int = 0,
 }
@@ -526,23 +519,6 @@ fn Table.fill_nulls(edit self, name: Str) {
   )
 }
 
-// A column that's marked already keeps its first cause.
-fn mark_all(edit causes: Map<Text, Cause>, names: [Text], cause: Cause) {
-  claim every name: Text {
-    causes.has(name) == ((old causes).has(name) or names.has(name))
-  }
-
-  for name in names { _ = causes.get_or_insert(name, cause) }
-}
-
-fn unmark_all(edit causes: Map<Text, Cause>, names: [Text]) {
-  claim every name: Text {
-    causes.has(name) == ((old causes).has(name) and not names.has(name))
-  }
-
-  for name in names { causes.swap_remove(name) }
-}
-
 // Overwrites the column in every row, and the copies that triggers reach from it, so they end up
 // exactly as good as the source.
 fn Table.copy_from(edit self, name: Str, source: Str) {
@@ -573,13 +549,4 @@ fn Table.drop_trigger(edit self, name: Str, source: Str) {
   _ = @column(source)
   if @triggers.get(name) != source { fail Refusal.no_trigger }
   @triggers.swap_remove(name)
-}
-
-fn set_cause(edit causes: Map<Text, Cause>, name: Str, cause: Cause?) {
-  if cause is some(known) { causes[name] = known } else { causes.swap_remove(name) }
-}
-
-fn move_cause(edit causes: Map<Text, Cause>, name: Str, new_name: Str) {
-  cause = causes.swap_remove(name)
-  set_cause(edit causes, new_name, cause)
 }

@@ -89,7 +89,7 @@ fn spoiled(columns: Str, query: Str, triggers: [Str] = []) -> (Text, Text) {
   (blamed_on_writer(t.nulls), blamed_on_writer(t.stale))
 }
 
-fn blamed_on_writer(causes: Map<Text, Cause>) -> Text {
+fn blamed_on_writer(causes: Marks) -> Text {
   causes.filter((_, cause) => cause == :writer("v", "q")).keys().join(" ")
 }
 

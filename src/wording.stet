@@ -1,9 +1,10 @@
 // Puts the checker's findings into words.
 import ./database
 import ./faults { Fault }
+import ./marks { Cause }
 import ./rollback { Obstacle, UndoMistake }
 import ./syntax { Action }
-import ./tables { Cause, Table }
+import ./tables { Table }
 
 pub fn query_fault(found: database.QueryFault) -> Text {
   "{found.version}/{found.query} {fault(found.fault)}"
