@@ -1,14 +1,13 @@
 // One stage of a release: the tables, and the versions that may be using them.
 part proofs/database
 
+import ./declared_tables { adds_trigger, is_found }
 import ./definitions {
   accounts_for, accounts_for_writers, alteration_of, is_valid, leaves_null, may_run, names_exist,
   only_spoils, reaches, remembers, runs, table_name_after,
 }
-import ./effects {
-  adds_trigger, can_take, can_take_but_for_data, have_run, is_changed, is_deployed, is_exposed,
-  is_found, leads_to, outdates, writes_null,
-}
+import ./effects { can_take, can_take_but_for_data, is_changed, is_deployed, leads_to }
+import ./exposure { have_run, is_exposed, outdates, writes_null }
 import ./faults { Fault, faults_of, may_go_through }
 import ./syntax { Action, Location, Query, TableDeclaration, TriggerDeclaration }
 import ./tables { Table }

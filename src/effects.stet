@@ -1,10 +1,10 @@
 // Which steps are allowed, and exactly what each one does. As in definitions.stet, none of this
 // runs, and none of it calls the code that it judges.
 import ./database { Database }
-import ./definitions {
-  fills_too, leaves_null, leaves_stale, may_run, only_spoils, overwrites, reaches,
-}
-import ./syntax { Action, Alteration, ColumnDeclaration, Query, TriggerDeclaration }
+import ./declared_tables { can_declare, is_as_declared, is_created }
+import ./definitions { fills_too, overwrites, reaches }
+import ./exposure { is_exposed }
+import ./syntax { Action, Alteration }
 import ./tables { Column, Table }
 import ./versions { Versions }
 
@@ -74,79 +74,6 @@ pub spec fn can_alter_but_for_data(was: Table, alteration: Alteration) -> Bool {
   }
 }
 
-// The column has this id and the declared attributes. It holds its source's data, or else new data.
-pub spec fn is_as_declared(owner: Table, declared: ColumnDeclaration, id: Int) -> Bool {
-  owner.columns.get(declared.name) is some(column)
-    and column.id == id
-    and column.is_required == declared.is_required
-    and column.has_default == declared.has_default
-    and match declared.copy_of {
-      some(source) => are_copies(owner, declared.name, source)
-      none => column.origin == id
-    }
-}
-
-pub spec fn declares(columns: [ColumnDeclaration], name: Text) -> Bool {
-  any declared in columns { declared.name == name }
-}
-
-// No name comes twice, and each copy comes after its source.
-pub spec fn can_declare(columns: [ColumnDeclaration]) -> Bool {
-  every at, declared in columns {
-    not declares(columns[..at], declared.name)
-      and if declared.copy_of is some(source) { declares(columns[..at], source) }
-  }
-}
-
-// What a synced copy names is the original, or is synced itself, and so on back to the original.
-pub spec fn is_synced_throughout(columns: [ColumnDeclaration]) -> Bool {
-  every declared in columns {
-    every source in columns {
-      if declared.is_synced and declared.copy_of == source.name {
-        source.copy_of is none or source.is_synced
-      }
-    }
-  }
-}
-
-pub spec fn has_just(made: Table, columns: [ColumnDeclaration]) -> Bool {
-  (every name: Text { made.columns.has(name) == declares(columns, name) })
-    and every at, declared in columns { is_as_declared(made, declared, at) }
-}
-
-// A table that the plan finds is as complete as `required`, `filled` and `synced` say, and no more.
-pub spec fn is_found(made: Table, columns: [ColumnDeclaration]) -> Bool {
-  has_just(made, columns) and every declared in columns {
-    made.nulls.has(declared.name) == not (declared.is_required or declared.is_filled)
-      and made.stale.has(declared.name) == (declared.copy_of is not none and not declared.is_synced)
-  }
-}
-
-// The column had no trigger, and now has this one. Nothing else is different.
-pub spec fn adds_trigger(
-  was: Map<Text, Table>,
-  declared: TriggerDeclaration,
-  now: Map<Text, Table>,
-) -> Bool {
-  was.get(declared.table_name) is some(before)
-    and now.get(declared.table_name) is some(after)
-    and not before.triggers.has(declared.column)
-    and alters_triggers(before, :create_trigger(declared.column, declared.source), after)
-    and identical(after.columns, before.columns)
-    and identical(after.nulls, before.nulls)
-    and identical(after.stale, before.stale)
-    and every other: Text {
-      other == declared.table_name or identical(now.get(other), was.get(other))
-    }
-}
-
-pub spec fn is_created(made: Table, columns: [ColumnDeclaration]) -> Bool {
-  has_just(made, columns)
-    and made.nulls.is_empty()
-    and made.stale.is_empty()
-    and made.triggers.is_empty()
-}
-
 // What the alteration makes of the column that had this name, or that gets it.
 spec fn alters_column(was: Table, alteration: Alteration, now: Table, name: Text) -> Bool {
   before = facts_of(was, name)
@@ -202,7 +129,7 @@ spec fn facts_after(was: Table, alteration: Alteration, name: Text, facts: Facts
   }
 }
 
-spec fn alters_triggers(was: Table, alteration: Alteration, now: Table) -> Bool {
+pub spec fn alters_triggers(was: Table, alteration: Alteration, now: Table) -> Bool {
   match alteration {
     :create_trigger(target, source) => every name: Text {
       now.triggers.get(name) == if name == target { some(source) } else { was.triggers.get(name) }
@@ -251,65 +178,6 @@ pub spec fn is_deployed(was: Versions, action: Action, declared: Versions, now: 
       :retire(retired) | :replace(retired, _) if retired == name => none
       else => was.get(name)
     })
-  }
-}
-
-// Some call of one of the queries goes through, and stores a null in this column.
-pub spec fn writes_null(
-  queries: [Frozen<Query>],
-  schema: Map<Text, Table>,
-  table_name: Text,
-  name: Text,
-) -> Bool {
-  any query in queries {
-    query.table_name == table_name
-      and may_run(query, schema)
-      and schema[table_name].columns.get(name) is some(column)
-      and not column.is_required
-      and leaves_null(query, name, schema[table_name])
-  }
-}
-
-// Some call of one of the queries goes through, and leaves this copy behind.
-pub spec fn outdates(
-  queries: [Frozen<Query>],
-  schema: Map<Text, Table>,
-  table_name: Text,
-  name: Text,
-) -> Bool {
-  any query in queries {
-    query.table_name == table_name
-      and may_run(query, schema)
-      and schema[table_name].columns.get(name) is some(column)
-      and leaves_stale(query, name, column, schema[table_name])
-  }
-}
-
-// The queries have run. A column is marked exactly if it was before, or one of them spoils it.
-pub spec fn have_run(
-  before: Map<Text, Table>,
-  queries: [Frozen<Query>],
-  after: Map<Text, Table>,
-) -> Bool {
-  only_spoils(before, after) and every table_name, was in before {
-    every name: Text {
-      now = after[table_name]
-      now.nulls.has(name) == (was.nulls.has(name) or writes_null(queries, before, table_name, name))
-        and now.stale.has(name)
-          == (was.stale.has(name) or outdates(queries, before, table_name, name))
-    }
-  }
-}
-
-// The same goes for the queries of all the live versions.
-pub spec fn is_exposed(before: Map<Text, Table>, live: Versions, after: Map<Text, Table>) -> Bool {
-  only_spoils(before, after) and every table_name, was in before {
-    every name: Text {
-      nulled = any _, version in live { writes_null(version.queries, before, table_name, name) }
-      outdated = any _, version in live { outdates(version.queries, before, table_name, name) }
-      after[table_name].nulls.has(name) == (was.nulls.has(name) or nulled)
-        and after[table_name].stale.has(name) == (was.stale.has(name) or outdated)
-    }
   }
 }
 

@@ -1,6 +1,7 @@
 // Puts the declarations of all the files together.
 import ./database { Database }
-import ./effects { is_exposed, is_found, is_synced_throughout }
+import ./declared_tables { is_found, is_synced_throughout }
+import ./exposure { is_exposed }
 import ./parse { Declaration }
 import ./syntax { InputError, Plan, Step, TableDeclaration, TriggerDeclaration, VersionDeclaration }
 import ./tables { Table }

@@ -1,6 +1,7 @@
 // Walks through a list of actions, and checks the database after each.
 import ./database { Database, QueryFault, Refusal }
-import ./effects { can_take, can_take_but_for_data, is_deployed, is_exposed, leads_to }
+import ./effects { can_take, can_take_but_for_data, is_deployed, leads_to }
+import ./exposure { is_exposed }
 import ./syntax { Action }
 import ./versions { Versions }
 

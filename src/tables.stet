@@ -2,13 +2,12 @@
 // This file has what a step does to that, and table_writes.stet has what a query does.
 part table_writes, proofs/tables
 
+import ./declared_tables { can_declare, is_created, is_found }
 import ./definitions {
   accounts_for, fills_too, fires, is_oldest, leaves_null, leaves_stale, omits, overwrites, reaches,
   remembers, sets, sets_a_copy, sets_null, strands_data, supplier, trail, trail_within,
 }
-import ./effects {
-  are_copies, can_alter, can_alter_but_for_data, can_declare, is_altered, is_created, is_found,
-}
+import ./effects { are_copies, can_alter, can_alter_but_for_data, is_altered }
 import ./marks { Cause, Marks, mark_all, move_cause, set_cause, unmark_all }
 import ./syntax { Alteration, ColumnDeclaration, Query }
 
