@@ -1,13 +1,13 @@
 // One stage of a release: the tables, and the versions that may be using them.
 part proofs/database
 
-import ./declared_tables { adds_trigger, is_found }
+import ./declared_tables { adds_trigger, is_as_complete_as_declared }
 import ./definitions {
-  accounts_for, accounts_for_writers, alteration_of, is_valid, leaves_null, may_run, names_exist,
-  only_spoils, reaches, remembers, runs, table_name_after,
+  accounts_for, accounts_for_writers, alteration_of, is_valid, may_run, names_exist, only_spoils,
+  reaches, remembers, runs, table_name_after, tries_to_store_null,
 }
 import ./effects { can_take, can_take_but_for_data, is_changed, is_deployed, leads_to }
-import ./exposure { have_run, is_exposed, outdates, writes_null }
+import ./exposure { any_leaves_stale, any_stores_null, have_run, is_exposed }
 import ./faults { Fault, faults_of, may_go_through }
 import ./syntax { Action, Location, Query, TableDeclaration, TriggerDeclaration }
 import ./tables { Table }
@@ -54,7 +54,7 @@ pub fn Database.adopt(edit self, declared: TableDeclaration) {
   claim if succeeds {
     not (old @schema).has(declared.name)
       and @schema.get(declared.name) is some(made)
-      and is_found(made, declared.columns)
+      and is_as_complete_as_declared(made, declared.columns)
       and made.triggers.is_empty()
       and every other: Text {
         other == declared.name or identical(@schema.get(other), (old @schema).get(other))
@@ -269,11 +269,11 @@ fn expose_to_writers(edit schema: Map<Text, Table>, live: Versions) {
     invariant every table_name, was in old schema {
       every name: Text {
         nulled = any key, done in live {
-          not _rest.has(key) and writes_null(done.queries, old schema, table_name, name)
+          not _rest.has(key) and any_stores_null(done.queries, old schema, table_name, name)
         }
 
         outdated = any key, done in live {
-          not _rest.has(key) and outdates(done.queries, old schema, table_name, name)
+          not _rest.has(key) and any_leaves_stale(done.queries, old schema, table_name, name)
         }
 
         schema[table_name].nulls.has(name) == (was.nulls.has(name) or nulled)

@@ -39,14 +39,14 @@ pub spec fn is_synced_throughout(columns: [ColumnDeclaration]) -> Bool {
   }
 }
 
-pub spec fn has_just(made: Table, columns: [ColumnDeclaration]) -> Bool {
+pub spec fn has_exactly_these_columns(made: Table, columns: [ColumnDeclaration]) -> Bool {
   (every name: Text { made.columns.has(name) == declares(columns, name) })
     and every at, declared in columns { is_as_declared(made, declared, at) }
 }
 
 // A table that the plan finds is as complete as `required`, `filled` and `synced` say, and no more.
-pub spec fn is_found(made: Table, columns: [ColumnDeclaration]) -> Bool {
-  has_just(made, columns) and every declared in columns {
+pub spec fn is_as_complete_as_declared(made: Table, columns: [ColumnDeclaration]) -> Bool {
+  has_exactly_these_columns(made, columns) and every declared in columns {
     made.nulls.has(declared.name) == not (declared.is_required or declared.is_filled)
       and made.stale.has(declared.name) == (declared.copy_of is not none and not declared.is_synced)
   }
@@ -71,7 +71,7 @@ pub spec fn adds_trigger(
 }
 
 pub spec fn is_created(made: Table, columns: [ColumnDeclaration]) -> Bool {
-  has_just(made, columns)
+  has_exactly_these_columns(made, columns)
     and made.nulls.is_empty()
     and made.stale.is_empty()
     and made.triggers.is_empty()

@@ -6,7 +6,8 @@ import ./versions { Versions }
 
 pub spec fn sets(query: Query, name: Text) -> Bool { query.writes.has(name) }
 
-pub spec fn sets_null(query: Query, name: Text) -> Bool { query.writes.get(name) == true }
+// The query itself writes the column with a `?`.
+pub spec fn sets_as_nullable(query: Query, name: Text) -> Bool { query.writes.get(name) == true }
 
 pub spec fn sets_a_copy(query: Query, column: Column, columns: Map<Text, Column>) -> Bool {
   any name, other in columns { other.origin == column.origin and sets(query, name) }
@@ -79,9 +80,10 @@ spec fn has_default(owner: Table, name: Text) -> Bool {
   owner.columns.get(name) is some(column) and column.has_default
 }
 
-// The query may try to store a null in the column.
-pub spec fn leaves_null(query: Query, name: Text, owner: Table) -> Bool {
-  sets_null(query, supplier(query, name, owner.columns, owner.triggers))
+// The query may try to store a null in the column: by a `?`, by leaving it out of an insert, or
+// through a trigger. The database may still reject that.
+pub spec fn tries_to_store_null(query: Query, name: Text, owner: Table) -> Bool {
+  sets_as_nullable(query, supplier(query, name, owner.columns, owner.triggers))
     or omits(query, name, owner)
 }
 
@@ -92,9 +94,11 @@ pub spec fn leaves_stale(query: Query, name: Text, column: Column, owner: Table)
 // The query may store a null in this copy, on a call that gives another copy a value.
 spec fn blanks_alone(query: Query, name: Text, column: Column, owner: Table) -> Bool {
   not column.is_required
-    and leaves_null(query, name, owner)
+    and tries_to_store_null(query, name, owner)
     and any other_name, other in owner.columns {
-      other.origin == column.origin and sets(query, other_name) and not sets_null(query, other_name)
+      other.origin == column.origin
+        and sets(query, other_name)
+        and not sets_as_nullable(query, other_name)
     }
 }
 
@@ -119,7 +123,7 @@ pub spec fn is_oldest(column: Column, columns: Map<Text, Column>) -> Bool {
 // database itself keeps a required column filled.
 pub spec fn accounts_for(target: Table, query: Query) -> Bool {
   every name, column in target.columns {
-    (target.nulls.has(name) or column.is_required or not leaves_null(query, name, target))
+    (target.nulls.has(name) or column.is_required or not tries_to_store_null(query, name, target))
       and (target.stale.has(name) or not leaves_stale(query, name, column, target))
   }
 }
@@ -127,7 +131,7 @@ pub spec fn accounts_for(target: Table, query: Query) -> Bool {
 // The query gives a value to every required column that it has to.
 pub spec fn meets_requirements(query: Query, target: Table) -> Bool {
   every name, column in target.columns {
-    not (column.is_required and leaves_null(query, name, target))
+    not (column.is_required and tries_to_store_null(query, name, target))
   }
 }
 

@@ -1,6 +1,6 @@
 // Puts the declarations of all the files together.
 import ./database { Database }
-import ./declared_tables { is_found, is_synced_throughout }
+import ./declared_tables { is_as_complete_as_declared, is_synced_throughout }
 import ./exposure { is_exposed }
 import ./parse { Declaration }
 import ./syntax { InputError, Plan, Step, TableDeclaration, TriggerDeclaration, VersionDeclaration }
@@ -14,7 +14,8 @@ pub data Release { start: Database, steps: List<Step>, versions: Versions }
 pub spec fn has_tables(schema: Map<Text, Table>, declarations: [Declaration]) -> Bool {
   (every declaration in declarations {
     if declaration is :starting_table(declared) {
-      schema.get(declared.name) is some(found) and is_found(found, declared.columns)
+      schema.get(declared.name) is some(found)
+        and is_as_complete_as_declared(found, declared.columns)
     }
   })
     and every name, _ in schema {
@@ -40,7 +41,7 @@ pub spec fn has_triggers(schema: Map<Text, Table>, triggers: [TriggerDeclaration
 }
 
 // The named versions are live with all of their queries, and no others are.
-pub spec fn are_just(live: Versions, names: [Text], declared: Versions) -> Bool {
+pub spec fn are_exactly_these_versions(live: Versions, names: [Text], declared: Versions) -> Bool {
   every name: Text {
     live.has(name) == names.has(name)
       and if live.has(name) { identical(live.get(name), declared.get(name)) }
@@ -73,7 +74,7 @@ pub fn assemble(declarations: [Declaration]) -> Release {
     every declaration in declarations {
       if declaration is :plan(plan) {
         result.steps == plan.steps
-          and are_just(result.start.live, plan.starting_versions, result.versions)
+          and are_exactly_these_versions(result.start.live, plan.starting_versions, result.versions)
       }
     }
   }
@@ -161,7 +162,8 @@ fn check_synced(declared: TableDeclaration) {
 fn deploy_all(edit start: Database, names: [Text], declared: Versions) {
   proved require start.live.is_empty()
   claim if succeeds {
-    are_just(start.live, names, declared) and is_exposed(old start.schema, start.live, start.schema)
+    are_exactly_these_versions(start.live, names, declared)
+      and is_exposed(old start.schema, start.live, start.schema)
   }
 
   for name in names {

@@ -12,8 +12,8 @@ pub fn Table.expose_to(edit self, version: Str, query: Query) {
     every other_name, _ in @columns {
       if are_copies(self, name, other_name)
           and not column.is_required
-          and leaves_null(query, name, self)
-          and not leaves_null(query, other_name, self) {
+          and tries_to_store_null(query, name, self)
+          and not tries_to_store_null(query, other_name, self) {
         @stale.has(name) or @stale.has(other_name)
       }
     }
@@ -32,7 +32,7 @@ pub fn Table.expose_to(edit self, version: Str, query: Query) {
       == ((old @nulls).has(name)
         or (@columns.get(name) is some(column)
           and not column.is_required
-          and leaves_null(query, name, self)))
+          and tries_to_store_null(query, name, self)))
   }
 
   claim every name: Text {
@@ -80,7 +80,7 @@ fn Table.footprint(self, query: Query) -> Footprint {
       given_values.has(origin) == any done, column in @columns {
         column.origin == origin
           and sets(query, done)
-          and not sets_null(query, done)
+          and not sets_as_nullable(query, done)
           and not _rest.has(done)
       }
     }
@@ -119,7 +119,7 @@ fn Table.is_a_copy_written(self, query: Query, column: Column) -> Bool {
 
 pub fn Table.may_leave_null(self, query: Query, name: Text) -> Bool {
   proved require @columns.has(name)
-  claim result == leaves_null(query, name, self)
+  claim result == tries_to_store_null(query, name, self)
 
   source = @supplier(query, name)
   query.may_write_null_to(source) or @gets_nothing(query, source)

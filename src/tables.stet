@@ -2,10 +2,11 @@
 // This file has what a step does to that, and table_writes.stet has what a query does.
 part table_writes, proofs/tables
 
-import ./declared_tables { can_declare, is_created, is_found }
+import ./declared_tables { can_declare, is_as_complete_as_declared, is_created }
 import ./definitions {
-  accounts_for, fills_too, fires, is_oldest, leaves_null, leaves_stale, omits, overwrites, reaches,
-  remembers, sets, sets_a_copy, sets_null, strands_data, supplier, trail, trail_within,
+  accounts_for, fills_too, fires, is_oldest, leaves_stale, omits, overwrites, reaches, remembers,
+  sets, sets_a_copy, sets_as_nullable, strands_data, supplier, trail, trail_within,
+  tries_to_store_null,
 }
 import ./effects { are_copies, can_alter, can_alter_but_for_data, is_altered }
 import ./marks { Cause, Marks, mark_all, move_cause, set_cause, unmark_all }
@@ -74,14 +75,14 @@ pub type Table {
 pub fn Table.existing(id: Int, columns: [ColumnDeclaration]) -> Table {
   claim succeeds == can_declare(columns)
   claim if succeeds {
-    result.id == id and is_found(result, columns) and result.triggers.is_empty()
+    result.id == id and is_as_complete_as_declared(result, columns) and result.triggers.is_empty()
   }
 
   var made = Table { id }
   for at, column in columns {
     invariant made.id == id and made.next_column_id == at
     invariant can_declare(columns[..at])
-      and is_found(made, columns[..at])
+      and is_as_complete_as_declared(made, columns[..at])
       and made.triggers.is_empty()
 
     made.declare(

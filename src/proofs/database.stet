@@ -11,10 +11,10 @@ proof fn marks_dont_matter(
   claim every query in queries { may_run(query, before) == may_run(query, after) }
   claim every table_name: Text {
     every name: Text {
-      writes_null(queries, before, table_name, name)
-          == writes_null(queries, after, table_name, name)
-        and outdates(queries, before, table_name, name)
-          == outdates(queries, after, table_name, name)
+      any_stores_null(queries, before, table_name, name)
+          == any_stores_null(queries, after, table_name, name)
+        and any_leaves_stale(queries, before, table_name, name)
+          == any_leaves_stale(queries, after, table_name, name)
     }
   }
 }
@@ -48,10 +48,10 @@ pub proof fn exposures_add_up(
   prove every _, version in all_live {
     every table_name: Text {
       every name: Text {
-        writes_null(version.queries, first, table_name, name)
-            == writes_null(version.queries, between, table_name, name)
-          and outdates(version.queries, first, table_name, name)
-            == outdates(version.queries, between, table_name, name)
+        any_stores_null(version.queries, first, table_name, name)
+            == any_stores_null(version.queries, between, table_name, name)
+          and any_leaves_stale(version.queries, first, table_name, name)
+            == any_leaves_stale(version.queries, between, table_name, name)
       }
     }
   } by {
@@ -102,8 +102,8 @@ proof fn requiring_breaks_nothing(
       prove may_run(query, before)
       prove names_exist(query, after)
       prove every name, _ in after[query.table_name].columns {
-        leaves_null(query, name, before[query.table_name])
-          == leaves_null(query, name, after[query.table_name])
+        tries_to_store_null(query, name, before[query.table_name])
+          == tries_to_store_null(query, name, after[query.table_name])
       } by {
         tables.requirements_dont_matter(
           query,
@@ -136,8 +136,8 @@ pub proof fn outgoing_spoils_no_more(
   queries = was_live[outgoing].queries
   prove every table_name, was in before {
     every name: Text {
-      (if writes_null(queries, before, table_name, name) { was.nulls.has(name) })
-        and if outdates(queries, before, table_name, name) { was.stale.has(name) }
+      (if any_stores_null(queries, before, table_name, name) { was.nulls.has(name) })
+        and if any_leaves_stale(queries, before, table_name, name) { was.stale.has(name) }
     }
   }
 }

@@ -5,7 +5,7 @@ spec fn is_footprint(found: Footprint, query: Query, columns: Map<Text, Column>)
   every origin: Int {
     written = any name, column in columns { column.origin == origin and sets(query, name) }
     given_values = any name, column in columns {
-      column.origin == origin and sets(query, name) and not sets_null(query, name)
+      column.origin == origin and sets(query, name) and not sets_as_nullable(query, name)
     }
 
     defaulted = query.verb == :insert and any _, column in columns {
@@ -24,8 +24,8 @@ proof fn disagreement_is_stale(query: Query, owner: Table) {
     every other_name, other in owner.columns {
       if column.origin == other.origin
           and not column.is_required
-          and leaves_null(query, name, owner)
-          and not leaves_null(query, other_name, owner) {
+          and tries_to_store_null(query, name, owner)
+          and not tries_to_store_null(query, other_name, owner) {
         leaves_stale(query, name, column, owner) or leaves_stale(query, other_name, other, owner)
       }
     }
@@ -106,7 +106,7 @@ proof fn trail_stays_ended(triggers: Map<Text, Text>, name: Text, hops: Int, mor
 // Where a query's nulls go doesn't depend on which columns are required.
 pub proof fn requirements_dont_matter(query: Query, name: Text, was: Table, now: Table) {
   require differ_only_in_requirements(was, now)
-  claim leaves_null(query, name, was) == leaves_null(query, name, now)
+  claim tries_to_store_null(query, name, was) == tries_to_store_null(query, name, now)
 
   prove every source: Text {
     fires(query, source, was.columns) == fires(query, source, now.columns)
