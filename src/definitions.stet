@@ -1,13 +1,15 @@
 // The terms that the claims are written in. None of this runs, and none of it calls the code that
 // it judges.
-import ./syntax { Action, Alteration, Query }
+import ./syntax { Action, Alteration, Query, Write }
 import ./tables { Column, Table }
 import ./versions { Versions }
 
 pub spec fn sets(query: Query, name: Text) -> Bool { query.writes.has(name) }
 
 // The query itself writes the column with a `?`.
-pub spec fn sets_as_nullable(query: Query, name: Text) -> Bool { query.writes.get(name) == true }
+pub spec fn sets_as_nullable(query: Query, name: Text) -> Bool {
+  query.writes.get(name) == Write.nullable
+}
 
 pub spec fn sets_a_copy(query: Query, column: Column, columns: Map<Text, Column>) -> Bool {
   any name, other in columns { other.origin == column.origin and sets(query, name) }

@@ -2,7 +2,7 @@
 import ./reader { Reader }
 import ./syntax {
   Action, Alteration, ColumnDeclaration, ColumnName, Location, Plan, Query, Read, Step,
-  TableDeclaration, TriggerDeclaration, VersionDeclaration, VersionEntry,
+  TableDeclaration, TriggerDeclaration, VersionDeclaration, VersionEntry, Write,
 }
 
 pub type Declaration =
@@ -108,7 +108,7 @@ fn parse_query(edit reader: Reader, name: Str, at: Location) -> Query {
     reader.demand("into")
     table_name = reader.name("table")
     reader.demand("(")
-    var writes = Map<Text, Bool>()
+    var writes = Map<Text, Write>()
     if not reader.eat(")") {
       writes = parse_writes(edit reader)
       reader.demand(")")
@@ -171,20 +171,18 @@ fn parse_where(edit reader: Reader) -> List<Mention> {
   if reader.eat("where") { reader.list(parse_mention) } else { [] }
 }
 
-fn parse_writes(edit reader: Reader) -> Map<Text, Bool> {
-  var writes = Map<Text, Bool>()
-  for (column, may_be_null) in reader.list(parse_write) {
-    if writes.put(column, may_be_null) is not none {
-      fail reader.error("{column} is written twice")
-    }
+fn parse_writes(edit reader: Reader) -> Map<Text, Write> {
+  var writes = Map<Text, Write>()
+  for (column, write) in reader.list(parse_write) {
+    if writes.put(column, write) is not none { fail reader.error("{column} is written twice") }
   }
 
   writes
 }
 
-fn parse_write(edit reader: Reader) -> (Text, Bool) {
+fn parse_write(edit reader: Reader) -> (Text, Write) {
   column = reader.name("column")
-  (column, reader.eat("?"))
+  (column, if reader.eat("?") { :nullable } else { :not_null })
 }
 
 fn parse_plan(edit reader: Reader) -> Plan {

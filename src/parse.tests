@@ -61,7 +61,7 @@ test "a select reads what it selects and what it filters by, in any table" {
 }
 
 test "inserts, updates and deletes" {
-  writes = Map<Text, Bool>.of_pairs([("a", false), ("b", true)])
+  writes = Map<Text, Write>.of_pairs([("a", :not_null), ("b", :nullable)])
   insert = query_of("insert into t (a, b?)")
   expect insert.verb == :insert and insert.writes == writes
   expect query_of("insert into t ()").writes.is_empty()
@@ -217,8 +217,8 @@ test "any keyword can name a table or a column, wherever a query or a step has o
   t = each(keywords)
   for c in keywords {
     read = read_of(t, c)
-    write = (c, false)
-    queries: List<(Text, List<Read>, List<(Text, Bool)>)> = [
+    write = (c, Write.not_null)
+    queries: List<(Text, List<Read>, List<(Text, Write)>)> = [
       ("select from {t}", [], []),
       ("select from {t} where {c}", [read], []),
       ("select {c} from {t}", [read], []),

@@ -53,19 +53,22 @@ pub type Verb = select | insert | update | delete
 // Unless a read accepts null, the code behind it counts on a value in every row.
 pub data Read { name: ColumnName, accepts_null: Bool }
 
+// What a query writes to a column. It's `nullable` where the column has a `?`.
+pub type Write = not_null | nullable
+
 // A query may read any table, and writes only the one that it names.
 pub data Query {
   name: Text,
   verb: Verb,
   table_name: Text,
   reads: List<Read> = [],
-  writes: Map<Text, Bool> = Map(),  // For each column that it names, whether that may get null.
+  writes: Map<Text, Write> = Map(),  // For each column that it writes, not counting triggers.
   at: Location,
 }
 
 pub fn Query.writes_to(self, column: Str) -> Bool { @writes.has(column) }
 
-pub fn Query.may_write_null_to(self, column: Str) -> Bool { @writes.get(column) is some(true) }
+pub fn Query.may_write_null_to(self, column: Str) -> Bool { @writes.get(column) is some(:nullable) }
 
 // A version has its base's queries, except those that it removes or declares again.
 pub data VersionDeclaration { name: Text, base: Text?, entries: List<VersionEntry>, at: Location }

@@ -69,7 +69,7 @@ fn Table.footprint(self, query: Query) -> Footprint {
   claim is_footprint(result, query, @columns)
 
   var written = Set<Int>(), given_values = Set<Int>(), defaulted = Set<Int>()
-  for name, may_be_null in query.writes {
+  for name, write in query.writes {
     invariant every origin: Int {
       written.has(origin) == any done, column in @columns {
         column.origin == origin and sets(query, done) and not _rest.has(done)
@@ -87,7 +87,7 @@ fn Table.footprint(self, query: Query) -> Footprint {
 
     column = @columns.get(name) else continue
     written.add(column.origin)
-    if not may_be_null { given_values.add(column.origin) }
+    if write == :not_null { given_values.add(column.origin) }
   }
 
   if query.verb == :insert {
