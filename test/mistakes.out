@@ -36,6 +36,10 @@ step  live   rollback  action
                          t.age is complete
   28  v1     no        drop default t.age
                          t.age may have nulls (v1/add doesn't keep it filled)
+  29  v1     no        drop trigger t.memo from note  <- REFUSED
+  30  v1     no        create trigger t.memo from note
+  31  v1     no        create trigger t.memo from title  <- REFUSED
+  32  v1     no        drop column t.memo  <- REFUSED
 
 Last step that still permits rollback: 20 (backfill t.memo from note)
 No rollback after step 21: it doesn't bring back the data of t.memo
@@ -65,4 +69,7 @@ mistakes.roll:18: step 22: v2/joined uses t.age, which doesn't exist
 mistakes.roll:19: step 22: v2/clear may leave t.name null, but it's required
 mistakes.roll:20: step 22: v2/eager needs a value in t.plain, which may have nulls (not declared filled)
 mistakes.roll:21: step 22: v2/behind reads t.alias, which may be stale (not declared synced)
-UNSAFE: 25 problems.
+mistakes.roll:53: step 29: can't drop trigger t.memo from note: there's no such trigger
+mistakes.roll:55: step 31: can't create trigger t.memo from title: t.memo has a trigger already
+mistakes.roll:56: step 32: can't drop column t.memo: t.memo is used by a trigger
+UNSAFE: 28 problems.

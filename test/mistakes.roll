@@ -50,4 +50,8 @@ plan from v1 {
   set default t.age
   backfill t.age
   drop default t.age
+  drop trigger t.memo from note
+  create trigger t.memo from note
+  create trigger t.memo from title
+  drop column t.memo
 }
