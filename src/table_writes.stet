@@ -60,8 +60,8 @@ pub fn Table.expose_to(edit self, version: Str, query: Query) {
 // What a query does to each group of copies, by their origin. It's worked out once for the query,
 // so that the columns of a wide table don't each search the others for their copies.
 type Footprint {
-  written: Set<Int>,       // The query names one of the copies.
-  given_values: Set<Int>,  // It names one without `?`.
+  written: Set<Int>,       // The query writes one of the copies.
+  given_values: Set<Int>,  // It writes one without `?`.
   defaulted: Set<Int>,     // It's an insert, and the oldest copy has a default.
 }
 
