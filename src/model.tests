@@ -14,6 +14,8 @@ pub type Action =
   | rename(table_name: Text, new_name: Text)
   | alter(table_name: Text, Change)
 
+pub data Step { action: Action, undo: List<Action>? }
+
 // A version's queries, by the numbers in their names.
 pub type Version = Map<Int, Query>
 

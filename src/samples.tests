@@ -1,12 +1,11 @@
 // Draws random releases, each with what the model makes of it.
 import random { Rng }
-import ./model { Action, Query, Read, StartingColumn, Version, World }
+import ./model { Action, Query, Read, StartingColumn, Step, Version, World }
 import ./model_table { Change, NewColumn, Trigger, Write }
+import ./model_text { action_title, plan_text, table_text, trigger_text, version_text }
 
 const version_count = 3
 const step_count = 8
-
-data Step { action: Action, undo: List<Action>? }
 
 // Few names are drawn, and some more often than others, so that steps and queries meet.
 pub type Dice { rng: Rng, table_names: List<Text>, has_triggers: Bool, has_replaces: Bool }
@@ -101,77 +100,6 @@ fn Dice.action(edit self) -> Action {
   }
 }
 
-fn query_text(query: Query) -> Text {
-  own = query.table_name
-  reads = query.reads.map(
-    read => marked(
-      if read.table_name == own { read.column } else { "{read.table_name}.{read.column}" },
-      read.is_nullable,
-    )
-  )
-  writes = query.writes.map(write => marked(write.column, write.is_nullable)).join(", ")
-  match query.verb {
-    :select => {
-      selected = reads.first_items(1)
-      "select {selected.join(", ")} from {own}{where_clause(reads[selected.size..])}"
-    }
-    :insert => "insert into {own} ({writes})"
-    :update => "update {own} set {writes}{where_clause(reads)}"
-    :delete => "delete from {own}{where_clause(reads)}"
-  }
-}
-
-fn where_clause(reads: [Text]) -> Text {
-  if reads.is_empty() { "" } else { " where {reads.join(", ")}" }
-}
-
-fn marked(name: Text, is_nullable: Bool) -> Text {
-  if is_nullable { "{name}?" } else { name }
-}
-
-fn column_text(column: NewColumn) -> Text {
-  source = column.copy_of.map(other => " copy of {other}") else ""
-  required = if column.is_required { " required" } else { "" }
-  "{column.name}{source}{required}{if column.has_default { " default" } else { "" }}"
-}
-
-fn trigger_text(table_name: Text, trigger: Trigger) -> Text {
-  "trigger {table_name}.{trigger.column} from {trigger.source}"
-}
-
-// This is how the report names an action, which leaves out a new table's columns.
-fn action_title(action: Action) -> Text {
-  match action {
-    :set_live(version, true) => "deploy v{version}"
-    :set_live(version, false) => "retire v{version}"
-    :replace(outgoing, incoming) => "replace v{outgoing} with v{incoming}"
-    :create(t, _) => "create table {t}"
-    :drop(t) => "drop table {t}"
-    :rename(t, new_name) => "rename table {t} to {new_name}"
-    :alter(t, :add(column)) => "add column {t}.{column_text(column)}"
-    :alter(t, :drop(name)) => "drop column {t}.{name}"
-    :alter(t, :rename(name, new_name)) => "rename column {t}.{name} to {new_name}"
-    :alter(t, :set_required(name, true)) => "require {t}.{name}"
-    :alter(t, :set_required(name, false)) => "relax {t}.{name}"
-    :alter(t, :set_default(name, true)) => "set default {t}.{name}"
-    :alter(t, :set_default(name, false)) => "drop default {t}.{name}"
-    :alter(t, :fill(name)) => "backfill {t}.{name}"
-    :alter(t, :fill_from(name, source)) => "backfill {t}.{name} from {source}"
-    :alter(t, :set_trigger(trigger, true)) => "create {trigger_text(t, trigger)}"
-    :alter(t, :set_trigger(trigger, false)) => "drop {trigger_text(t, trigger)}"
-  }
-}
-
-fn action_text(action: Action) -> Text {
-  :create(_, columns) = action else return action_title(action)
-  "{action_title(action)} \{ {columns.map(column_text).join("; ")} }"
-}
-
-fn step_text(step: Step) -> Text {
-  undo = step.undo.map(actions => " undo \{ {actions.map(action_text).join("; ")} }") else ""
-  "{action_text(step.action)}{undo}\n"
-}
-
 fn opposite(action: Action) -> List<Action>? {
   match action {
     :set_live(version, flag) => [:set_live(version, not flag)]
@@ -234,31 +162,21 @@ fn Dice.starting_columns(edit self) -> List<StartingColumn> {
   columns
 }
 
-fn starting_column_text(declared: StartingColumn) -> Text {
-  filled = if declared.is_filled { " filled" } else { "" }
-  "{column_text(declared.column)}{filled}{if declared.is_synced { " synced" } else { "" }}"
-}
-
 // Returns the next version's declaration, and all of its queries.
 fn Dice.version(edit self, earlier: [Version]) -> (Text, Version) {
-  var text = "version v{earlier.size}", queries: Version = Map()
-  if not earlier.is_empty() and @chance(50) {
-    base = @below(earlier.size)
-    text += " extends v{base}"
-    queries = earlier[base]
-  }
-
-  text += " \{\n"
+  base: Int? = if not earlier.is_empty() and @chance(50) { @below(earlier.size) } else { none }
+  var queries: Version = if base is some(number) { earlier[number] } else { Map() }
+  var entries = Map<Int, Query?>()
   for number in 0..3 {
     if @chance(35) {
       queries[number] = @query()
-      text += "q{number}: {query_text(queries[number])}\n"
+      entries[number] = queries[number]
     } else if @chance(30) and queries.swap_remove(number) is not none {
-      text += "remove q{number}\n"
+      entries[number] = none
     }
   }
 
-  ("{text}}\n", queries)
+  (version_text(earlier.size, base, entries), queries)
 }
 
 // What's true after a step, or at the start.
@@ -295,8 +213,7 @@ pub fn Dice.release(edit self) -> Sample {
     if is_careful and not start.faults().is_empty() { continue }
 
     (steps, outcomes) = @steps(start, is_careful)
-    from = live.reversed().map(version => "v{version}").join(", ")
-    declarations.push("plan from {from} \{\n{steps}}\n")
+    declarations.push(plan_text(live.reversed(), steps))
     @rng.shuffle(edit declarations)
     return Sample { text: declarations.join(""), outcomes }
   }
@@ -313,7 +230,7 @@ fn Dice.tables_and_versions(edit self) -> (List<Text>, World) {
   var world = World(versions)
   for name in Set.of(@table_names).keys().first_items(2) {
     columns = @starting_columns()
-    declarations.push("table {name} \{ {columns.map(starting_column_text).join("; ")} }\n")
+    declarations.push(table_text(name, columns))
     world.adopt(name, columns)
     for _ in 0..(if @has_triggers { @below(6) } else { 0 }) {
       trigger = @trigger()
@@ -325,8 +242,8 @@ fn Dice.tables_and_versions(edit self) -> (List<Text>, World) {
   (declarations, world)
 }
 
-fn Dice.steps(edit self, start: World, is_careful: Bool) -> (Text, List<Outcome>) {
-  var text = "", taken = List<(Int, Step)>()
+fn Dice.steps(edit self, start: World, is_careful: Bool) -> (List<Step>, List<Outcome>) {
+  var steps = List<Step>(), taken = List<(Int, Step)>()
   var outcomes: List<Outcome> = [Outcome { action: "start", world: start }]
   while outcomes.size <= step_count {
     before = outcomes[outcomes.size - 1]
@@ -351,7 +268,7 @@ fn Dice.steps(edit self, start: World, is_careful: Bool) -> (Text, List<Outcome>
     if is_careful and not outcome.is_safe() and @chance(95) { continue }
     if is_careful and loses_rollback and @chance(60) { continue }
 
-    text += step_text(step)
+    steps.push(step)
     taken = to_undo
     outcomes.push(outcome)
   }
@@ -362,7 +279,7 @@ fn Dice.steps(edit self, start: World, is_careful: Bool) -> (Text, List<Outcome>
       and outcomes[number..].all(later => later.world.live_versions().is_empty())
   }
 
-  (text, outcomes)
+  (steps, outcomes)
 }
 
 // Most drops try to bring back what they dropped. Any other undo block has the usual reversal, or
