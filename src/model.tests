@@ -1,5 +1,6 @@
 // A slow model that shares nothing with the checker. Its tables have real rows, and it runs the
-// live queries until it has every row that they could make. Then it looks at the rows.
+// live queries until it has every row that they could make. Then it looks at the rows. Its
+// verdict on a plan, and its rollback, come last.
 import ./model_table { Change, NewColumn, Row, Table, Write }
 
 pub type Verb = select | insert | update | delete
@@ -235,4 +236,107 @@ fn rows_made_by(query: Query, target: Table) -> List<Row> {
     :insert => target.variants([target.default_row(query.writes)], query.writes)
     :update => target.variants(target.rows.keys(), query.writes)
   }
+}
+
+// What's true after a step. A plan has a list of these, which begins with one for the start.
+pub data Outcome {
+  step: Step? = none,
+  is_refused: Bool = false,
+  undo_mistake: Action? = none,
+  faults_during: Set<Text> = Set(),
+  world: World,
+  moves_back: List<(Int, Action)> = [],
+  permits_rollback: Bool = true,
+}
+
+pub fn Outcome.faults(self) -> Set<Text> { @faults_during.union(@world.faults()) }
+
+// The step may still turn out to be the last retire, which only the rest of the plan can show.
+pub fn Outcome.goes_well(self) -> Bool {
+  not @is_refused and @undo_mistake is none and @faults().is_empty()
+}
+
+// Returns what would come of taking this step next.
+pub fn judge(step: Step, earlier: [Outcome]) -> Outcome {
+  before = earlier[earlier.size - 1].world
+  next = before.after(step.action)
+  world = next else before
+  taken: List<(Int, Step)> = if next is none { [] } else { [(earlier.size, step)] }
+  way = way_back(steps_taken(earlier) + taken)
+  Outcome {
+    step,
+    is_refused: next is none,
+    undo_mistake: next?.mistake_in(step.undo else []),
+    faults_during: before.faults_during(step.action),
+    world,
+    moves_back: way else [],
+    permits_rollback: way is some(moves) and leads_back(moves, world, earlier[0].world),
+  }
+}
+
+// Returns the number of the retire after which no version is ever live again.
+pub fn last_retire(outcomes: [Outcome]) -> Int? {
+  for number, outcome in outcomes {
+    if outcome.step?.action is some(:set_live(_, false))
+        and not outcome.is_refused
+        and outcomes[number..].all(later => later.world.live.is_empty()) {
+      return number
+    }
+  }
+
+  none
+}
+
+pub fn is_safe(outcomes: [Outcome]) -> Bool {
+  outcomes.all(outcome => outcome.goes_well()) and last_retire(outcomes) is none
+}
+
+// Returns the steps that weren't refused, with their numbers.
+fn steps_taken(outcomes: [Outcome]) -> List<(Int, Step)> {
+  var taken = List<(Int, Step)>()
+  for number, outcome in outcomes {
+    if outcome.step is some(step) and not outcome.is_refused { taken.push((number, step)) }
+  }
+
+  taken
+}
+
+// Returns the usual reversal, or none if the action drops data.
+pub fn opposite(action: Action) -> List<Action>? {
+  match action {
+    :set_live(version, flag) => [:set_live(version, not flag)]
+    :replace(outgoing, incoming) => [:replace(incoming, outgoing)]
+    :create(t, _) => [:drop(t)]
+    :rename(t, new_name) => [:rename(new_name, t)]
+    :alter(t, :add(column)) => [:alter(t, :drop(column.name))]
+    :alter(t, :rename(name, new_name)) => [:alter(t, :rename(new_name, name))]
+    :alter(t, :set_required(name, flag)) => [:alter(t, :set_required(name, not flag))]
+    :alter(t, :set_default(name, flag)) => [:alter(t, :set_default(name, not flag))]
+    :alter(t, :set_trigger(trigger, flag)) => [:alter(t, :set_trigger(trigger, not flag))]
+    :alter(_, :fill(_) | :fill_from(_, _)) => []
+    :drop(_) | :alter(_, :drop(_)) => none
+  }
+}
+
+// Returns the actions that undo the steps, with each one's step number, or none if a step drops
+// data.
+fn way_back(taken: [(Int, Step)]) -> List<(Int, Action)>? {
+  var moves = List<(Int, Action)>()
+  for (number, step) in reverse taken {
+    actions = step.undo else opposite(step.action) else return none
+    moves += actions.map(action => (number, action))
+  }
+
+  moves
+}
+
+fn leads_back(moves: [(Int, Action)], reached: World, start: World) -> Bool {
+  var world = copy reached
+  for (_, action) in moves {
+    if not world.faults_during(action).is_empty() { return false }
+    world = world.after(action) else return false
+    if not world.faults().is_empty() { return false }
+  }
+
+  world.faults().is_empty() and world.is_back_at(start)
 }

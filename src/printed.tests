@@ -1,7 +1,8 @@
 // Holds what the command prints for a random release against what the model makes of it. The model
 // doesn't say why a column is incomplete, or why a step is refused, so those reasons are cut off.
-import ./model { ColumnState }
-import ./samples { Outcome, Sample }
+import ./model { ColumnState, Outcome, is_safe, last_retire }
+import ./model_text { action_title }
+import ./samples { Sample }
 
 pub fn check_overview(sample: Sample, output: Str) {
   [timeline, summary, verdict] = paragraphs(output) else panic("expected three paragraphs")
@@ -18,7 +19,7 @@ pub fn check_close_up(sample: Sample, number: Int, output: Str) {
   heading: Text = if number == 0 {
     "At the start"
   } else {
-    "After step {number} ({outcome.action})"
+    "After step {number} ({title(outcome)})"
   }
 
   expect sections[0][0] == "{heading}, live: {live(outcome)}"
@@ -29,7 +30,7 @@ pub fn check_close_up(sample: Sample, number: Int, output: Str) {
     opening = if outcome.permits_rollback { "Rollback is possible." } else { "No rollback: " }
     expect sections[1][0].starts_with(opening)
     expect sections[1][1..]
-      == outcome.moves_back.map(((step, move)) => "  undo step {step}: {move}")
+      == outcome.moves_back.map(((step, move)) => "  undo step {step}: {action_title(move)}")
   }
 
   check_verdict(sample, sections[sections.size - 1])
@@ -46,7 +47,7 @@ fn check_timeline(outcomes: [Outcome], lines: [Text]) {
     }
   }
 
-  expect rows == List.filled_by(outcomes.size, number => row(number, outcomes[number]))
+  expect rows == List.filled_by(outcomes.size, number => row(number, outcomes))
 
   // Every change is noted, and every note is true. One may just give a new cause.
   for number in 1..outcomes.size {
@@ -65,23 +66,24 @@ fn check_timeline(outcomes: [Outcome], lines: [Text]) {
   }
 }
 
-fn row(number: Int, outcome: Outcome) -> Text {
+fn row(number: Int, outcomes: [Outcome]) -> Text {
+  outcome = outcomes[number]
   permits = if number == 0 { "" } else if outcome.permits_rollback { " yes" } else { " no" }
   mark = if outcome.is_refused {
     " <- REFUSED"
-  } else if outcome.is_safe() {
+  } else if outcome.goes_well() and last_retire(outcomes) != number {
     ""
   } else {
     " <- UNSAFE"
   }
 
-  "{number} {live(outcome)}{permits} {outcome.action}{mark}"
+  "{number} {live(outcome)}{permits} {title(outcome)}{mark}"
 }
 
 fn check_summary(outcomes: [Outcome], lines: [Text]) {
   first_without = outcomes.find_where(outcome => not outcome.permits_rollback) else outcomes.size
   last = first_without - 1
-  named: Text = if last == 0 { "none" } else { "{last} ({outcomes[last].action})" }
+  named: Text = if last == 0 { "none" } else { "{last} ({title(outcomes[last])})" }
   expect lines[0] == "Last step that still permits rollback: {named}"
   if first_without == outcomes.size {
     expect lines.size == 1
@@ -102,7 +104,7 @@ fn check_summary(outcomes: [Outcome], lines: [Text]) {
 const none_live = "no version is live from here to the end of the plan"
 
 fn check_verdict(sample: Sample, lines: [Text]) {
-  if sample.outcomes.all(outcome => outcome.is_safe()) {
+  if is_safe(sample.outcomes) {
     expect lines == ["SAFE: every query of every live version is valid at every step."]
     return
   }
@@ -119,10 +121,10 @@ fn check_verdict(sample: Sample, lines: [Text]) {
     line_number = place.trim_prefix("-:").to_int() else panic("expected a line number")
     source = sample.text.lines()[line_number - 1]
     if message.strip_prefix("in its undo block, can't ") is some(action) {
-      expect source.starts_with(sample.outcomes[steps_in(steps)[0]].action)
+      expect source.starts_with(title(sample.outcomes[steps_in(steps)[0]]))
       expect source.cut_text(" undo ").1 is some(block) and block.contains(action)
     } else if message == none_live {
-      expect source.starts_with(sample.outcomes[steps_in(steps)[0]].action)
+      expect source.starts_with(title(sample.outcomes[steps_in(steps)[0]]))
     } else {
       query = message.cut(' ').0.cut('/').1
       expect source.starts_with(query else message.trim_prefix("can't "))
@@ -130,16 +132,20 @@ fn check_verdict(sample: Sample, lines: [Text]) {
   }
 
   for number, outcome in sample.outcomes {
-    if outcome.is_refused { expected.add((number, "can't {outcome.action}")) }
+    if outcome.is_refused { expected.add((number, "can't {title(outcome)}")) }
     if outcome.undo_mistake is some(action) {
-      expected.add((number, "in its undo block, can't {action}"))
+      expected.add((number, "in its undo block, can't {action_title(action)}"))
     }
 
-    if outcome.is_last_retire { expected.add((number, none_live)) }
+    if last_retire(sample.outcomes) == number { expected.add((number, none_live)) }
     for fault in outcome.faults() { expected.add((number, fault)) }
   }
 
   expect reported == expected
+}
+
+fn title(outcome: Outcome) -> Text {
+  outcome.step.map(step => action_title(step.action)) else "start"
 }
 
 fn live(outcome: Outcome) -> Text {

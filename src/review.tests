@@ -1,6 +1,8 @@
 // Compares the checker with the model, on random releases.
 import ./helpers { release_of }
-import ./samples { Dice, Outcome }
+import ./model { Outcome }
+import ./model_text { action_title }
+import ./samples { Dice }
 
 // What the checker and the model have to agree on after a step.
 data Findings {
@@ -34,7 +36,7 @@ fn findings_of(outcome: Outcome) -> Findings {
   columns = outcome.world.column_states()
   Findings {
     is_refused: outcome.is_refused,
-    undo_mistake: outcome.undo_mistake,
+    undo_mistake: outcome.undo_mistake.map(action => action_title(action)),
     bad_queries: Set.of(outcome.faults().map(fault => "{fault.cut(' ').0}")),
     nulls: Set.of(columns.filter(column => column.has_null).map(column => column.name)),
     stale: Set.of(columns.filter(column => column.is_stale).map(column => column.name)),

@@ -1,8 +1,11 @@
 // Draws random releases, each with what the model makes of it.
 import random { Rng }
-import ./model { Action, Query, Read, StartingColumn, Step, Version, World }
+import ./model {
+  Action, Outcome, Query, Read, StartingColumn, Step, Version, World, is_safe, judge, last_retire,
+  opposite,
+}
 import ./model_table { Change, NewColumn, Trigger, Write }
-import ./model_text { action_title, plan_text, table_text, trigger_text, version_text }
+import ./model_text { plan_text, table_text, trigger_text, version_text }
 
 const version_count = 3
 const step_count = 8
@@ -100,45 +103,6 @@ fn Dice.action(edit self) -> Action {
   }
 }
 
-fn opposite(action: Action) -> List<Action>? {
-  match action {
-    :set_live(version, flag) => [:set_live(version, not flag)]
-    :replace(outgoing, incoming) => [:replace(incoming, outgoing)]
-    :create(t, _) => [:drop(t)]
-    :rename(t, new_name) => [:rename(new_name, t)]
-    :alter(t, :add(column)) => [:alter(t, :drop(column.name))]
-    :alter(t, :rename(name, new_name)) => [:alter(t, :rename(new_name, name))]
-    :alter(t, :set_required(name, flag)) => [:alter(t, :set_required(name, not flag))]
-    :alter(t, :set_default(name, flag)) => [:alter(t, :set_default(name, not flag))]
-    :alter(t, :set_trigger(trigger, flag)) => [:alter(t, :set_trigger(trigger, not flag))]
-    :alter(_, :fill(_) | :fill_from(_, _)) => []
-    :drop(_) | :alter(_, :drop(_)) => none
-  }
-}
-
-// Returns the actions that undo the steps, with each one's step number, or none if a step drops
-// data.
-fn way_back(taken: [(Int, Step)]) -> List<(Int, Action)>? {
-  var moves = List<(Int, Action)>()
-  for (number, step) in reverse taken {
-    actions = step.undo else opposite(step.action) else return none
-    moves += actions.map(action => (number, action))
-  }
-
-  moves
-}
-
-fn leads_back(moves: [(Int, Action)], reached: World, start: World) -> Bool {
-  var world = copy reached
-  for (_, action) in moves {
-    if not world.faults_during(action).is_empty() { return false }
-    world = world.after(action) else return false
-    if not world.faults().is_empty() { return false }
-  }
-
-  world.faults().is_empty() and world.is_back_at(start)
-}
-
 fn Dice.starting_columns(edit self) -> List<StartingColumn> {
   var columns = List<StartingColumn>()
   (counts, copy_percent) = if @has_triggers { ([2, 3, 3, 3], 90) } else { ([1, 2, 2, 3], 60) }
@@ -179,24 +143,6 @@ fn Dice.version(edit self, earlier: [Version]) -> (Text, Version) {
   (version_text(earlier.size, base, entries), queries)
 }
 
-// What's true after a step, or at the start.
-pub data Outcome {
-  action: Text,
-  is_refused: Bool = false,
-  undo_mistake: Text? = none,
-  is_last_retire: Bool = false,  // No version is ever live again.
-  faults_during: Set<Text> = Set(),
-  world: World,
-  moves_back: List<(Int, Text)> = [],
-  permits_rollback: Bool = true,
-}
-
-pub fn Outcome.faults(self) -> Set<Text> { @faults_during.union(@world.faults()) }
-
-pub fn Outcome.is_safe(self) -> Bool {
-  not @is_refused and @undo_mistake is none and not @is_last_retire and @faults().is_empty()
-}
-
 // Each query and each step has a line of the text to itself. Outcome 0 is the start.
 pub data Sample { text: Text, outcomes: List<Outcome> }
 
@@ -212,8 +158,8 @@ pub fn Dice.release(edit self) -> Sample {
 
     if is_careful and not start.faults().is_empty() { continue }
 
-    (steps, outcomes) = @steps(start, is_careful)
-    declarations.push(plan_text(live.reversed(), steps))
+    outcomes = @plan(start, is_careful)
+    declarations.push(plan_text(live.reversed(), outcomes.filter_map(outcome => outcome.step)))
     @rng.shuffle(edit declarations)
     return Sample { text: declarations.join(""), outcomes }
   }
@@ -242,44 +188,23 @@ fn Dice.tables_and_versions(edit self) -> (List<Text>, World) {
   (declarations, world)
 }
 
-fn Dice.steps(edit self, start: World, is_careful: Bool) -> (List<Step>, List<Outcome>) {
-  var steps = List<Step>(), taken = List<(Int, Step)>()
-  var outcomes: List<Outcome> = [Outcome { action: "start", world: start }]
+// Returns the start's outcome, and then each step's. Most steps that would be refused are drawn
+// again.
+fn Dice.plan(edit self, start: World, is_careful: Bool) -> List<Outcome> {
+  var outcomes: List<Outcome> = [Outcome { world: start }]
   while outcomes.size <= step_count {
     before = outcomes[outcomes.size - 1]
     step = @step()
-    next = before.world.after(step.action)
-    if next is none and @chance(85) { continue }
+    if before.world.after(step.action) is none and @chance(85) { continue }
 
-    to_undo: List<(Int, Step)> = if next is none { taken } else { taken + [(outcomes.size, step)] }
-    way = way_back(to_undo)
-    world = next else before.world
-    outcome = Outcome {
-      action: action_title(step.action),
-      is_refused: next is none,
-      undo_mistake: (next?.mistake_in(step.undo else [])).map(action => action_title(action)),
-      faults_during: before.world.faults_during(step.action),
-      world,
-      moves_back: (way else []).map(((number, action)) => (number, action_title(action))),
-      permits_rollback: way is some(moves) and leads_back(moves, world, start),
-    }
-
+    outcome = judge(step, outcomes)
     loses_rollback = before.permits_rollback and not outcome.permits_rollback
-    if is_careful and not outcome.is_safe() and @chance(95) { continue }
+    if is_careful and not outcome.goes_well() and @chance(95) { continue }
     if is_careful and loses_rollback and @chance(60) { continue }
-
-    steps.push(step)
-    taken = to_undo
     outcomes.push(outcome)
   }
 
-  for number, outcome in copy outcomes {
-    outcomes[number].is_last_retire = outcome.action.starts_with("retire")
-      and not outcome.is_refused
-      and outcomes[number..].all(later => later.world.live_versions().is_empty())
-  }
-
-  (steps, outcomes)
+  outcomes
 }
 
 // Most drops try to bring back what they dropped. Any other undo block has the usual reversal, or
@@ -312,11 +237,11 @@ test "the releases have a fair share of each verdict" {
   var dice = Dice(each(0, 1), has_triggers: each(false, true))
   plans = List.filled_by(500, _ => dice.release().outcomes)
   steps = plans.flat_map(outcomes => copy outcomes[1..])
-  expect 100 <= plans.count(outcomes => outcomes.all(outcome => outcome.is_safe())) <= 400
+  expect 100 <= plans.count(outcomes => is_safe(outcomes)) <= 400
   expect 800 <= steps.count(step => step.permits_rollback) <= 3200
   expect steps.count(step => step.is_refused) >= 400
   expect steps.count(step => step.undo_mistake is not none) >= 100
-  expect steps.count(step => step.is_last_retire) >= 30
+  expect plans.count(outcomes => last_retire(outcomes) is not none) >= 30
   expect steps.count(step => step.world.column_states().any(column => column.is_stale)) >= 400
 }
 
@@ -340,8 +265,8 @@ test "the releases with replaces have a fair share that break a query only while
   var dice = Dice(each(0, 1), has_replaces: true)
   replaces = List
     .filled_by(500, _ => dice.release().outcomes)
-    .flat_map(outcomes => outcomes.filter(outcome => outcome.action.starts_with("replace")))
-  expect replaces.count(step => step.is_safe() and step.permits_rollback) >= 100
+    .flat_map(outcomes => outcomes.filter(outcome => outcome.step?.action is some(:replace(_, _))))
+  expect replaces.count(step => step.goes_well() and step.permits_rollback) >= 100
   expect replaces.count(step => step.is_refused) >= 100
   expect replaces.count(
     step => not step.faults_during.is_empty() and step.world.faults().is_empty()

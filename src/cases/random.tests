@@ -1,6 +1,7 @@
 // Runs the command on random releases.
 import server/scenarios { run_command }
 import ../main { with_tool }
+import ../model
 import ../printed { check_close_up, check_overview }
 import ../samples { Dice }
 
@@ -10,7 +11,7 @@ test "what's printed for a random release, and the exit code, agree with the mod
   with_tool(() => {
     for _ in 0..100 {
       sample = dice.release()
-      exit_code = if sample.outcomes.all(outcome => outcome.is_safe()) { 0 } else { 1 }
+      exit_code = if model.is_safe(sample.outcomes) { 0 } else { 1 }
       number = dice.below(sample.outcomes.size)
       overview = run_command("-", input: sample.text)
       close_up = run_command("--step {number} -", input: sample.text)
