@@ -13,7 +13,7 @@ failed=0
 # EDIT is a sed script that spoils the release.
 check() {
   name=$1
-  awk -f "$top/test/large.awk" | sed "$2" > draft
+  awk -v release=backfills -f "$top/test/large.awk" | sed "$2" > draft
   shift 2
   code=0
   /usr/bin/time -q -f '%M %e' -o usage "${PROGRAM:-$top/tmp/main}" "$@" draft > out || code=$?

@@ -1,8 +1,8 @@
 #!/bin/sh
-# Checks the release that large.awk prints, and a first draft of it that has no `required`.
+# Checks the large release that moves columns by backfills, and a first draft of it that has no `required`.
 set -eu
 
-awk -f "$(dirname "$0")/large.awk" > large
+awk -v release=backfills -f "$(dirname "$0")/large.awk" > large
 
 "$PROGRAM" large > out
 grep -qxF 'Last step that still permits rollback: 62 (require t19.moved)' out
